@@ -1,0 +1,84 @@
+// One seed lot's way through its first test and any retests.
+import ./viability { Replicates, Seedlings, needs_retest }
+
+pub type Day = Int where it >= 1, "has to be 1 or more"
+pub type CountDays = List<Day> where it.size > 0, "is needed at least once"
+
+pub data Method { temperature: Int, replicates: Replicates, count_days: CountDays }
+
+// Seedlings are counted from the start of the test, so a count includes the earlier ones.
+pub data Count { at: Moment, seedlings: Seedlings }
+
+pub data Growing { placed_at: Moment, counts: List<Count> = [] }
+pub data Finished { placed_at: Moment, early_counts: List<Count>, final_count: Count }
+pub type Test = waiting | growing(Growing) | finished(Finished)
+
+pub type Lot {
+  pub readonly method: Method,
+  pub readonly retested: List<Finished> = [],  // The tests before the latest, oldest first.
+  pub readonly latest: Test = :waiting,
+}
+  // A test is followed by another exactly when its final count is out of tolerance.
+  claim every earlier in @retested { needs_retest(earlier.final_count.seedlings) }
+  claim if @latest is :finished(done) { not needs_retest(done.final_count.seedlings) }
+
+// Days are counted in whole periods of 24 hours, so a tray that's placed late at night gets as long
+// as any other.
+fn due_at(placed_at: Moment, day: Day) -> Moment { placed_at + 24h * day }
+
+pub fn Method.final_day(self) -> Day {
+  claim @count_days.has(result) and every day in @count_days { day <= result }
+
+  @count_days.max() else panic("a method has a count day")
+}
+
+// Returns when the next count is due. One count stands for all of the days that had come by then.
+pub fn Growing.next_count_at(self, method: Method) -> Moment {
+  ahead = method.count_days.filter(day => @counts.all(count => count.at < due_at(@placed_at, day)))
+  due_at(@placed_at, ahead.min() else method.final_day())
+}
+
+pub fn Lot.new(method: Method) -> Lot { Lot { method } }
+
+// The first test is number 1.
+pub fn Lot.latest_number(self) -> Int { @retested.size + 1 }
+
+pub fn Lot.record_placing(edit self, placed_at: Moment) {
+  require @latest is :waiting
+  claim @latest == :growing(Growing { placed_at }) and @retested == old @retested
+
+  @latest = :growing(Growing { placed_at })
+}
+
+// After a final count that's out of tolerance, the latest test is a retest that's waiting.
+pub fn Lot.record_count(edit self, count: Count) {
+  require @latest is :growing(_)
+  claim if old @latest is :growing(tray) {
+    if @method.count_days.any(day => count.at < tray.placed_at + 24h * day) {
+      @retested == old @retested
+        and @latest is :growing(now)
+        and now.placed_at == tray.placed_at
+        and now.counts == tray.counts + [count]
+    } else if needs_retest(count.seedlings) {
+      @retested == old @retested + [tray.finish(count)] and @latest is :waiting
+    } else {
+      @retested == old @retested and @latest == :finished(tray.finish(count))
+    }
+  }
+
+  :growing(tray) = @latest else panic("only a growing tray is counted")
+  if count.at < due_at(tray.placed_at, @method.final_day()) {
+    @latest = :growing(Growing { ..tray, counts: tray.counts + [count] })
+  } else if needs_retest(count.seedlings) {
+    @retested.push(tray.finish(count))
+    @latest = :waiting
+  } else {
+    @latest = :finished(tray.finish(count))
+  }
+}
+
+fn Growing.finish(self, final_count: Count) -> Finished {
+  claim result.final_count == final_count
+
+  Finished { placed_at: @placed_at, early_counts: @counts, final_count }
+}
