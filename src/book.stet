@@ -1,0 +1,125 @@
+// The lab's lots, and which tray each shelf is kept for.
+import ./lot { Count, Lot, Method }
+
+pub type LotName = Text where not it.is_blank(), "can't be blank"
+
+// A tray has all of the replicates of one test of a lot.
+pub data Tray { lot: LotName, test_number: Int }
+
+// A shelf as the robot sees it. `tray` is a label, which may be of someone else's tray.
+pub data Shelf { name: Text, temperature: Int, tray: Text? }
+
+pub data LotExists { name: Text }
+
+pub type Book {
+  pub readonly lots: Map<LotName, Lot> = Map(),  // In the order that they were entered.
+
+  // A shelf is kept from before its tray is placed until after it's removed, so a move that's cut
+  // short can't make it look free.
+  pub readonly shelves: Map<Text, Tray> = Map(),
+}
+  claim every _, tray in @shelves { @lots.has(tray.lot) }
+
+  // A shelf that's kept for one tray is never given to another.
+  claim every method except [free] {
+    every name, tray in old @shelves { @shelves.get(name) == tray }
+  }
+
+pub fn Tray.label(self) -> Text { "{@lot}/{@test_number}" }
+
+pub fn Book.new() -> Book { Book {} }
+
+pub fn Book.lot_of(self, tray: Tray) -> read Lot {
+  @lots.get(tray.lot) else panic("a tray's lot is in the book")
+}
+
+pub fn Book.add(edit self, name: LotName, method: Method) {
+  claim fails == (old @lots).has(name)
+  claim if succeeds { @lots.get(name) == Lot.new(method) }
+  claim every other, lot in old @lots { @lots.get(other) == lot }
+
+  if @lots.has(name) { fail LotExists { name } }
+  @lots[name] = Lot.new(method)
+}
+
+pub fn Book.is_waiting(self, tray: Tray) -> Bool {
+  lot = @lot_of(tray)
+  tray.test_number == lot.latest_number() and lot.latest is :waiting
+}
+
+// Returns none unless the tray is growing.
+pub fn Book.next_count_at(self, tray: Tray) -> Moment? {
+  lot = @lot_of(tray)
+  :growing(growing) = lot.latest else return none
+  if tray.test_number == lot.latest_number() { growing.next_count_at(lot.method) } else { none }
+}
+
+pub fn Book.has_final_count(self, tray: Tray) -> Bool {
+  lot = @lot_of(tray)
+  tray.test_number < lot.latest_number() or lot.latest is :finished(_)
+}
+
+pub fn Book.shelf_of(self, tray: Tray) -> Text? {
+  for name, kept_for in @shelves {
+    if kept_for == tray { return name }
+  }
+
+  none
+}
+
+pub fn Book.is_done(self) -> Bool {
+  @shelves.is_empty() and @lots.all((_, lot) => lot.latest is :finished(_))
+}
+
+// Keeps a shelf for each waiting tray that one suits. Lots go in the order that they were entered,
+// so a retest comes before newer lots.
+pub fn Book.assign_shelves(edit self, seen: [Shelf]) {
+  claim identical(@lots, old @lots)
+  claim every name, tray in @shelves {
+    (old @shelves).has(name)
+      or @lots.get(tray.lot) is some(lot) and any shelf in seen {
+        shelf.name == name and shelf.tray is none and shelf.temperature == lot.method.temperature
+      }
+  }
+
+  assigned = Set.of(@shelves.values())
+  empty = seen.filter(shelf => shelf.tray is none and not @shelves.has(shelf.name))
+  for name, lot in @lots {
+    tray = Tray { lot: name, test_number: lot.latest_number() }
+    if lot.latest is not :waiting or assigned.has(tray) { continue }
+    found = empty.first_where(shelf => {
+      shelf.temperature == lot.method.temperature and not @shelves.has(shelf.name)
+    })
+
+    if found is some(shelf) { @shelves[shelf.name] = tray }
+  }
+}
+
+// Whether a shelf has stopped suiting the tray that it's kept for, before that tray got there.
+pub fn Book.has_lost_shelf(self, tray: Tray, shelf: Shelf) -> Bool {
+  @is_waiting(tray) and match shelf.tray {
+    some(label) => label != tray.label()
+    none => shelf.temperature != @lot_of(tray).method.temperature
+  }
+}
+
+pub fn Book.free(edit self, shelf_name: Str) {
+  claim identical(@lots, old @lots) and not @shelves.has(shelf_name)
+  claim every name, tray in old @shelves { name == shelf_name or @shelves.get(name) == tray }
+
+  @shelves.retain((name, _) => name != shelf_name)
+}
+
+pub fn Book.record_placing(edit self, tray: Tray, placed_at: Moment) {
+  require @is_waiting(tray)
+
+  edit lot = @lots.get(tray.lot) else panic("a tray's lot is in the book")
+  lot.record_placing(placed_at)
+}
+
+pub fn Book.record_count(edit self, tray: Tray, count: Count) {
+  require @next_count_at(tray) is not none
+
+  edit lot = @lots.get(tray.lot) else panic("a tray's lot is in the book")
+  lot.record_count(count)
+}
