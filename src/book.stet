@@ -1,4 +1,5 @@
 // The lab's lots, and which tray each shelf is kept for.
+import json { Json }
 import ./lot { Count, Lot, Method }
 
 pub type LotName = Text where not it.is_blank(), "can't be blank"
@@ -24,6 +25,8 @@ pub type Book {
   claim every method except [free] {
     every name, tray in old @shelves { @shelves.get(name) == tray }
   }
+
+pub Book is Json { is_saved = true }
 
 pub fn Tray.label(self) -> Text { "{@lot}/{@test_number}" }
 

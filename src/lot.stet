@@ -1,4 +1,5 @@
 // One seed lot's way through its first test and any retests.
+import json { Json }
 import ./viability { Replicates, Seedlings, needs_retest }
 
 pub type Day = Int where it >= 1, "has to be 1 or more"
@@ -21,6 +22,8 @@ pub type Lot {
   // A test is followed by another exactly when its final count is out of tolerance.
   claim every earlier in @retested { needs_retest(earlier.final_count.seedlings) }
   claim if @latest is :finished(done) { not needs_retest(done.final_count.seedlings) }
+
+pub Lot is Json
 
 // Days are counted in whole periods of 24 hours, so a tray that's placed late at night gets as long
 // as any other.

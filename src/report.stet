@@ -1,0 +1,61 @@
+// Puts the book into words.
+import time
+import unicode
+import ./book { Book, Tray }
+import ./lot { Finished, Method }
+import ./viability { Seedlings, mean, needs_retest, spread, tolerance }
+
+// Returns a table with a row for each test.
+pub fn of(book: Book) -> Text {
+  var rows: List<List<Text>> = [["LOT", "TEST", "SHELF", "SEEDLINGS", "VIABILITY", "STATUS"]]
+  for name, lot in book.lots {
+    for index, done in lot.retested {
+      tray = Tray { lot: name, test_number: index + 1 }
+      rows.push(tray_cells(book, tray) + result_cells(done, lot.method))
+    }
+
+    rest: List<Text> = match lot.latest {
+      :waiting => ["", "", "waiting to be placed at {lot.method.temperature} °C"]
+      :growing(growing) => [
+        growing.counts.last().map(count => list_counts(count.seedlings)) else "",
+        "",
+        "growing, next count at {minute(growing.next_count_at(lot.method))}",
+      ]
+      :finished(done) => result_cells(done, lot.method)
+    }
+
+    rows.push(tray_cells(book, Tray { lot: name, test_number: lot.latest_number() }) + rest)
+  }
+
+  unicode.format_table(rows, [])
+}
+
+fn tray_cells(book: Book, tray: Tray) -> List<Text> {
+  [tray.lot, "{tray.test_number}", book.shelf_of(tray) else ""]
+}
+
+fn result_cells(done: Finished, method: Method) -> List<Text> {
+  seedlings = done.final_count.seedlings
+  day = (done.final_count.at - done.placed_at).seconds() / 24h.seconds()
+  late = if day > method.final_day() { " (counted late, on day {day})" } else { "" }
+
+  // The mean of a rejected test is no result, so it's kept out of that column.
+  viability = if needs_retest(seedlings) { "" } else { "{mean(seedlings)}%" }
+  [list_counts(seedlings), viability, "{verdict(seedlings)}{late}"]
+}
+
+pub fn verdict(seedlings: Seedlings) -> Text {
+  allowed = "{tolerance(seedlings.size, mean(seedlings))} for a mean of {mean(seedlings)}%"
+  if needs_retest(seedlings) {
+    "retest booked: spread {spread(seedlings)} exceeds {allowed}"
+  } else {
+    "accepted: spread {spread(seedlings)} is within {allowed}"
+  }
+}
+
+pub fn list_counts(seedlings: Seedlings) -> Text { seedlings.map(count => "{count}").join(" ") }
+
+pub fn minute(moment: Moment) -> Text {
+  clock = time.time_of_day(moment)
+  "{time.date(moment)} {clock.hour.zero_pad(2)}:{clock.minute.zero_pad(2)} UTC"
+}
