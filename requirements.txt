@@ -1,0 +1,1 @@
+# files: robot/labrobot.py

@@ -1,0 +1,48 @@
+"""Answers robot.stet with the lab robot's library."""
+import threading
+from contextlib import contextmanager
+
+import labrobot
+from stet import Photograph, Shelf
+
+
+class Session:
+    def __init__(self, connection):
+        self._connection = connection
+        self._lock = threading.Lock()
+
+    @staticmethod
+    def open(folder):
+        return Session(labrobot.connect(folder))
+
+    @contextmanager
+    def _robot(self):
+        # A call that has timed out may still be running. Later ones fail instead of queueing behind
+        # it, since they would then move trays long after their callers had given up.
+        if not self._lock.acquire(blocking=False):
+            raise RuntimeError("the robot is still busy with an earlier call")
+        try:
+            yield self._connection
+        finally:
+            self._lock.release()
+
+    def now(self):
+        with self._robot() as robot:
+            return robot.now()
+
+    def shelves(self):
+        with self._robot() as robot:
+            return [Shelf(name, temperature, tray) for name, temperature, tray in robot.shelves()]
+
+    def place(self, tray, shelf, replicates, seeds):
+        with self._robot() as robot:
+            return robot.place(tray, shelf, replicates, seeds)
+
+    def count(self, tray, _replicates, _seeds):
+        with self._robot() as robot:
+            at, seedlings = robot.photograph(tray)
+            return Photograph(at, seedlings)
+
+    def remove(self, tray):
+        with self._robot() as robot:
+            robot.remove(tray)
