@@ -1,10 +1,13 @@
 import cli
 import error
+import grants
 import io
 import ./book { LotExists, LotName }
 import ./book_file
 import ./lot { CountDays, Method }
 import ./report
+import ./robot { Session }
+import ./rounds
 import ./viability { Replicates }
 
 // Schedules germination tests on the lab's robot, and works out each seed lot's viability.
@@ -15,6 +18,7 @@ data Options {
 
 type Command =
   | add(lots: LotNames, MethodOptions)  // book a test for each of these lots
+  | run(RunOptions)                     // have the robot place, count and remove the trays
   | report                              // list every test, with its progress or its result
 
 type LotNames = List<LotName> where it.size > 0
@@ -25,6 +29,14 @@ data MethodOptions {
   replicates: Replicates = 4,  // how many replicates of 100 seeds
 }
 
+data RunOptions {
+  robot: cli.File,    // the folder for the robot's library
+  pause: Pause = 1m,  // how long to wait between rounds
+  until_done: Bool,   // stop when every lot has its result, instead of waiting for more
+}
+
+type Pause = Duration where it > 0s, "has to be more than 0s"
+
 Options is cli.Cli { lab as "--lab DIR", command as "COMMAND" }
 
 MethodOptions is cli.Cli {
@@ -32,6 +44,8 @@ MethodOptions is cli.Cli {
   count_days as "-d --day DAY"
   replicates as "-r --replicates N"
 }
+
+RunOptions is cli.Cli { robot as "--robot DIR", pause as "--every TIME" }
 
 // Adds all of the lots, or none.
 fn add_lots(lab: Path, names: LotNames, options: MethodOptions) {
@@ -45,9 +59,23 @@ fn add_lots(lab: Path, names: LotNames, options: MethodOptions) {
   }
 }
 
+fn run_robot(lab: Path, robot_folder: Path, pause: Duration, until_done: Bool) {
+  io.make_folders(lab)
+  _lock = io.lock("{lab}/run.lock", 0s) catch io.Error { reason: :busy, .. } {
+    fail error.other("the robot is already being run for this lab")
+  }
+
+  session = Session.open(grants.writable(robot_folder)) catch e {
+    fail error.other("couldn't open a session to the chambers: {e}")
+  }
+
+  rounds.run(lab, session, pause, until_done)
+}
+
 fn perform(lab: Path, command: Command) {
   match command {
     :add(names, options) => add_lots(lab, names, options)
+    :run(options) => run_robot(lab, options.robot.path(), options.pause, options.until_done)
     :report => io.write_stdout(report.of(book_file.load(lab)))
   }
 }

@@ -1,8 +1,22 @@
 import server/scenarios {
-  CommandResult, check_all_or_nothing, check_concurrent, read_file, run_command, write_file,
+  CommandResult, HostProcess, check_all_or_nothing, check_concurrent, read_file, run_command,
+  start_command, wait, write_file,
 }
+import ./fake_robot { FakeRobot, Placed }
+import ./robot { Robot }
+
+with Robot = FakeRobot {}
+
+const run_to_end = "run --robot robot --every 6h --until-done"
 
 fn with_tool(scene: fn()) { scenarios.run(main, autostart: false, scene) }
+
+// `run_command` would give up after a day.
+fn finish_lots() -> HostProcess {
+  running = start_command(run_to_end)
+  expect running.wait_for_exit(24h * 1000) == 0
+  running
+}
 
 fn refusal(command: Str) -> Text {
   result = run_command(command)
@@ -64,5 +78,93 @@ test "two technicians can enter lots at once" with scenarios {
       "add oat -t 20 -d 7",
       each("add rye -t 25 -d 4", "add oat -t 25 -d 4", "report"),
     )
+  })
+}
+
+test "a lot is counted on its days, and retested when its replicates disagree" with scenarios {
+  with_tool(() => {
+    Robot.counts["oat/1"] = [70, 90]
+    Robot.counts["oat/2"] = [80, 83]
+    _ = run_command("add oat -t 20 -d 4 -d 7 -r 2")
+    finished = finish_lots()
+    expect finished.stderr() == ""
+    expect finished.stdout().lines() == [
+      "2027-03-01 09:00 UTC  placed oat/1 on A1",
+      "2027-03-05 09:00 UTC  counted oat/1: 70 90",
+      "2027-03-08 09:00 UTC  counted oat/1: 70 90, retest booked: spread 20 exceeds 12 for a mean of 80%",
+      "2027-03-08 09:00 UTC  placed oat/2 on A1",
+      "2027-03-12 09:00 UTC  counted oat/2: 80 83",
+      "2027-03-15 09:00 UTC  counted oat/2: 80 83, accepted: spread 3 is within 12 for a mean of 82%",
+    ]
+    expect Robot.trays.is_empty()
+  })
+}
+
+// Every lot in these tests has its final count on day 7.
+fn check_retests_follow_final_counts() {
+  expect before Robot.place(_, tray, _, _, _) {
+    (lot, number) = tray.cut('/')
+    original = "{lot}/{(number?.to_int() else panic("a label ends in a number")) - 1}"
+    number == "1"
+      or any Robot.place(_, placed, _, _, _) returned :ok(placed_at) {
+        placed == original
+          and any Robot.count(_, counted, _, _) returned :ok(photograph) {
+            counted == original and photograph.at >= placed_at + 168h
+          }
+      }
+  }
+}
+
+test "a retest isn't placed before the final count, even with a shelf to spare" with scenarios {
+  with_tool(() => {
+    // Their early counts are already far apart.
+    for tray in ["oat/1", "oat/2"] { Robot.counts[tray] = [50, 90] }
+    _ = run_command("add oat -t 20 -d 2 -d 7 -r 2")
+    _ = finish_lots()
+    expect Robot.ever_placed == ["oat/1", "oat/2", "oat/3"]
+    check_retests_follow_final_counts()
+  })
+}
+
+test "lots can be entered while the robot runs, but it can't be run twice" with scenarios {
+  with_tool(() => {
+    running = start_command("run --robot robot --every 6h")
+    wait(1h)
+    expect run_command(run_to_end) == CommandResult {
+      exit_code: 1,
+      stderr: "germinate: the robot is already being run for this lab\n",
+    }
+
+    _ = run_command("add oat rye pea -t 20 -d 7")
+    wait(24h)
+    expect Robot.ever_placed == ["oat/1", "rye/1"]
+    wait(24h * 14)
+    expect run_command("report").stdout.count("accepted") == 3 and running.exit_code() is none
+  })
+}
+
+test "a lot with no chamber is mentioned once, and holds nobody up" with scenarios {
+  with_tool(() => {
+    _ = run_command("add rice -t 30 -d 7")
+    _ = run_command("add oat -t 20 -d 7")
+    running = start_command(run_to_end)
+    wait(24h * 8)
+    expect running.stderr() == "germinate: rice has to wait, since no chamber is at 30 °C\n"
+    expect Robot.ever_placed == ["oat/1"]
+
+    Robot.temperatures["C1"] = 30
+    expect running.wait_for_exit(24h * 8) == 0
+  })
+}
+
+test "a tray goes elsewhere if someone takes its shelf" with scenarios {
+  with_tool(() => {
+    _ = run_command("add oat -t 20 -d 7")
+    Robot.place.answer_next(:timed_out)
+    running = start_command(run_to_end)
+    wait(1h)
+    Robot.trays["stray"] = Placed { shelf: "A1", at: Clock.now() }
+    expect running.wait_for_exit(24h * 8) == 0
+    expect running.stdout().contains("placed oat/1 on A2") and Robot.trays.keys() == ["stray"]
   })
 }

@@ -1,0 +1,69 @@
+// A robot on the simulated clock, which fails the test if it's asked to do harm.
+import glue
+import ./book { Shelf }
+import ./robot { Photograph, Robot, Session }
+
+pub data Placed { shelf: Text, at: Moment }
+
+pub shared type FakeRobot {
+  pub temperatures: Map<Text, Int> = Map.of_pairs([("A1", 20), ("A2", 20), ("B1", 25)]),
+  pub trays: Map<Text, Placed> = Map(),
+  pub counts: Map<Text, List<Int>> = Map(),  // Any other tray has 90 in each replicate.
+  pub ever_placed: List<Text> = [],
+}
+
+pub FakeRobot is Robot {
+  // Only the Python side can make a Session.
+  forward open
+
+  fn now(self, _session: Session) -> Robot.now { :ok(Clock.now()) }
+
+  fn shelves(self, _session: Session) -> Robot.shelves {
+    :ok(@temperatures.map((name, temperature) => Shelf { name, temperature, tray: @tray_on(name) }))
+  }
+
+  fn place(
+    edit self,
+    _session: Session,
+    tray: Str,
+    shelf: Str,
+    _replicates: Int,
+    _seeds: Int,
+  ) -> Robot.place {
+    if @trays.get(tray) is some(placed) {
+      expect placed.shelf == shelf
+      return :ok(placed.at)
+    }
+
+    expect @tray_on(shelf) is none     // No shelf holds two trays.
+    expect not @ever_placed.has(tray)  // No test is run twice.
+    at = Clock.now()
+    @trays[tray] = Placed { shelf, at }
+    @ever_placed.push(tray)
+    :ok(at)
+  }
+
+  fn count(self, _session: Session, tray: Str, replicates: Int, _seeds: Int) -> Robot.count {
+    if not @trays.has(tray) {
+      return :failed(glue.LibraryError { message: "no such tray" })
+    }
+
+    :ok(Photograph {
+      at: Clock.now(),
+      seedlings: @counts.get(tray) else List.filled(replicates, 90),
+    })
+  }
+
+  fn remove(edit self, _session: Session, tray: Str) -> Robot.remove {
+    _ = @trays.swap_remove(tray)
+    :ok
+  }
+}
+
+fn FakeRobot.tray_on(self, shelf: Str) -> Text? {
+  for tray, placed in @trays {
+    if placed.shelf == shelf { return tray }
+  }
+
+  none
+}

@@ -1,0 +1,128 @@
+// Tends the chambers in rounds: count what's due, remove what's finished, and place what's waiting.
+//
+// Each step is saved as it's done. One that goes wrong leaves the book as it was, so the next round
+// tries it again.
+import printf
+import system
+import tasks
+import ./book { Book, Shelf, Tray }
+import ./book_file
+import ./chambers { Trouble }
+import ./report
+import ./robot { Session }
+
+// Rounds come every minute or so, so a problem that lasts is only logged when it begins.
+type Warnings { last_round: Set<Text> = Set(), this_round: Set<Text> = Set() }
+
+fn Warnings.add(edit self, message: Str) {
+  if not @last_round.has(message) { Log.line("germinate: {system.unquoted_line(message)}") }
+  @this_round.add(message)
+}
+
+// Only one of these may run on a lab at a time. Other commands only add lots, so what a round has
+// read about a tray stays true until that round changes it.
+pub fn run(lab: Path, session: Session, pause: Duration, until_done: Bool) {
+  var warnings = Warnings {}
+  loop {
+    count_due_trays(lab, session, edit warnings)
+    remove_finished_trays(lab, session, edit warnings)
+    place_waiting_trays(lab, session, edit warnings)
+    warnings = Warnings { last_round: warnings.this_round }
+    if until_done and book_file.load(lab).is_done() { return }
+    if tasks.sleep(pause) is not :woke { return }
+  }
+}
+
+fn count_due_trays(lab: Path, session: Session, edit warnings: Warnings) {
+  now = chambers.now(session) catch Trouble(e) {
+    return warnings.add("couldn't read the robot's clock: {e.reason}")
+  }
+
+  book = book_file.load(lab)
+  for _, tray in book.shelves {
+    due = book.next_count_at(tray) else continue
+    if now < due { continue }
+    count = chambers.count(session, tray, book.lot_of(tray).method) catch Trouble(e) {
+      warnings.add("couldn't count {tray.label()}: {e.reason}")
+      continue
+    }
+
+    saved = book_file.change(lab, (edit latest) => latest.record_count(tray, count))
+    verdict = if saved.has_final_count(tray) { ", {report.verdict(count.seedlings)}" } else { "" }
+    announce(count.at, "counted {tray.label()}: {report.list_counts(count.seedlings)}{verdict}")
+  }
+}
+
+fn remove_finished_trays(lab: Path, session: Session, edit warnings: Warnings) {
+  claim before chambers.remove(_, tray) {
+    last book_file.load returned book and book.has_final_count(tray)
+  }
+
+  // A shelf isn't free until the robot has said that its tray is out.
+  claim before free_shelf(_, shelf) {
+    last book_file.load returned book
+      and last chambers.remove(_, tray) returned _
+      and book.shelves.get(shelf) == tray
+  }
+
+  book = book_file.load(lab)
+  for shelf, tray in book.shelves {
+    if not book.has_final_count(tray) { continue }
+    chambers.remove(session, tray) catch Trouble(e) {
+      warnings.add("couldn't remove {tray.label()} from {shelf}: {e.reason}")
+      continue
+    }
+
+    free_shelf(lab, shelf)
+  }
+}
+
+fn free_shelf(lab: Path, shelf: Str) { _ = book_file.change(lab, (edit book) => book.free(shelf)) }
+
+fn place_waiting_trays(lab: Path, session: Session, edit warnings: Warnings) {
+  // A tray only goes to the shelf that's been saved for it, and only as its lot's latest test.
+  claim before chambers.place(_, tray, shelf, _) {
+    last assign_shelves returned book and book.shelves.get(shelf) == tray and book.is_waiting(tray)
+  }
+
+  seen = chambers.shelves(session) catch Trouble(e) {
+    return warnings.add("couldn't list the shelves: {e.reason}")
+  }
+
+  book = assign_shelves(lab, seen)
+  warn_of_missing_chambers(book, seen, edit warnings)
+  for shelf, tray in book.shelves {
+    if not book.is_waiting(tray) { continue }
+    placed_at = chambers.place(session, tray, shelf, book.lot_of(tray).method) catch Trouble(e) {
+      warnings.add("couldn't place {tray.label()} on {shelf}: {e.reason}")
+      continue
+    }
+
+    _ = book_file.change(lab, (edit latest) => latest.record_placing(tray, placed_at))
+    announce(placed_at, "placed {tray.label()} on {shelf}")
+  }
+}
+
+fn assign_shelves(lab: Path, seen: [Shelf]) -> Book {
+  book_file.change(lab, (edit book) => {
+    for shelf in seen {
+      tray = book.shelves.get(shelf.name) else continue
+      if book.has_lost_shelf(tray, shelf) { book.free(shelf.name) }
+    }
+
+    book.assign_shelves(seen)
+  })
+}
+
+fn warn_of_missing_chambers(book: Book, seen: [Shelf], edit warnings: Warnings) {
+  temperatures = Set.of(seen.map(shelf => shelf.temperature))
+  for name, lot in book.lots {
+    if lot.latest is :waiting and not temperatures.has(lot.method.temperature) {
+      warnings.add("{name} has to wait, since no chamber is at {lot.method.temperature} °C")
+    }
+  }
+}
+
+fn announce(at: Moment, event: Str) {
+  Console.print("{report.minute(at)}  {printf.replace_control_chars(event)}")
+}
