@@ -15,6 +15,8 @@ DEFAULT_SETUP = {
     "clock": None,  # {"start": "2027-03-01T09:00:00Z", "step_hours": 6}
     # The seedlings to report for a tray, in place of random ones.
     "counts": {},  # {"oat/1": [90, 92, 88, 91]}
+    # The moves to crash after, before it has answered. The first is number 1.
+    "crash_after": [],
 }
 
 
@@ -49,7 +51,7 @@ class Connection:
     def __init__(self, folder):
         self._folder = folder
         self._setup = DEFAULT_SETUP | _read_json(folder / "setup.json", {})
-        self._state = _read_json(folder / "state.json", {"trays": {}, "steps": 0})
+        self._state = _read_json(folder / "state.json", {"trays": {}, "steps": 0, "moves": 0})
         self._trays = self._state["trays"]
         self._temperatures = {
             f"{name}{number}": chamber["temperature"]
@@ -107,9 +109,12 @@ class Connection:
         return datetime.fromisoformat(clock["start"]) + timedelta(hours=hours)
 
     def _moved(self, action, tray, shelf):
+        self._state["moves"] += 1
         self._save()
         with open(self._folder / "moves.log", "a", encoding="utf-8") as log:
             log.write(f"{self._time().isoformat()} {action} {shelf} {tray}\n")
+        if self._state["moves"] in self._setup["crash_after"]:
+            os._exit(70)
 
     def _save(self):
         new = self._folder / "state.new"

@@ -1,5 +1,7 @@
 // The robot's calls in the lab's own terms. Each gives an answer or fails with Trouble.
 import glue
+import runtime
+import tasks
 import ./book { Shelf, Tray }
 import ./lot { Count, Method }
 import ./robot { Session }
@@ -9,7 +11,7 @@ import ./viability { Percent, seeds_per_replicate }
 pub data Trouble { reason: Text }
 
 pub fn now(session: Session) -> Moment {
-  match session.now() {
+  match contained(() => session.now()) {
     :ok(moment) => moment
     :failed(e) => fail refused(e)
     :timed_out | :canceled | :malformed => fail no_answer()
@@ -17,7 +19,7 @@ pub fn now(session: Session) -> Moment {
 }
 
 pub fn shelves(session: Session) -> List<Shelf> {
-  match session.shelves() {
+  match contained(() => session.shelves()) {
     :ok(seen) => seen
     :failed(e) => fail refused(e)
     :timed_out | :canceled | :malformed => fail no_answer()
@@ -25,7 +27,9 @@ pub fn shelves(session: Session) -> List<Shelf> {
 }
 
 pub fn place(session: Session, tray: Tray, shelf: Str, method: Method) -> Moment {
-  match session.place(tray.label(), shelf, method.replicates, seeds_per_replicate) {
+  match contained(
+    () => session.place(tray.label(), shelf, method.replicates, seeds_per_replicate)
+  ) {
     :ok(placed_at) => placed_at
     :failed(e) => fail refused(e)
     :timed_out | :canceled | :malformed => fail no_answer()
@@ -33,7 +37,7 @@ pub fn place(session: Session, tray: Tray, shelf: Str, method: Method) -> Moment
 }
 
 pub fn count(session: Session, tray: Tray, method: Method) -> Count {
-  match session.count(tray.label(), method.replicates, seeds_per_replicate) {
+  match contained(() => session.count(tray.label(), method.replicates, seeds_per_replicate)) {
     :ok(photograph) => Count {
       at: photograph.at,
       seedlings: photograph.seedlings.map(seedlings => Percent(seedlings)),
@@ -44,10 +48,24 @@ pub fn count(session: Session, tray: Tray, method: Method) -> Count {
 }
 
 pub fn remove(session: Session, tray: Tray) {
-  match session.remove(tray.label()) {
+  match contained(() => session.remove(tray.label())) {
     :ok => {}
     :failed(e) => fail refused(e)
     :timed_out | :canceled | :malformed => fail no_answer()
+  }
+}
+
+// A call panics if the library crashes, or if its answer breaks a guarded claim. That ends only the
+// call, and main has arranged for the next one to reopen the session.
+fn contained<R: Copy + Owned>(call: concurrent fn() -> R) -> R {
+  tasks.isolated(call) catch _ {
+    fail Trouble {
+      reason: if runtime.last_stop()?.kind == "Ensures" {
+        "the robot's counts don't fit the seeds that were sown"
+      } else {
+        "the robot's library crashed"
+      },
+    }
   }
 }
 

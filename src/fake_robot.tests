@@ -67,3 +67,44 @@ fn FakeRobot.tray_on(self, shelf: Str) -> Text? {
 
   none
 }
+
+// Wraps a robot, and spoils some of its calls, either before they take effect or after.
+pub data Unreliable {}
+
+pub Unreliable is Robot {
+  forward open
+
+  fn now(self, session: Session) -> Robot.now { spoil(Robot.now.timed_out, () => session.now()) }
+
+  fn shelves(self, session: Session) -> Robot.shelves {
+    spoil(Robot.shelves.timed_out, () => session.shelves())
+  }
+
+  fn place(
+    self,
+    session: Session,
+    tray: Str,
+    shelf: Str,
+    replicates: Int,
+    seeds: Int,
+  ) -> Robot.place {
+    spoil(Robot.place.timed_out, () => session.place(tray, shelf, replicates, seeds))
+  }
+
+  fn count(self, session: Session, tray: Str, replicates: Int, seeds: Int) -> Robot.count {
+    spoil(Robot.count.timed_out, () => session.count(tray, replicates, seeds))
+  }
+
+  fn remove(self, session: Session, tray: Str) -> Robot.remove {
+    spoil(Robot.remove.timed_out, () => session.remove(tray))
+  }
+}
+
+fn spoil<R: Owned>(take timed_out: R, call: fn() -> R) -> R {
+  luck = Random.below(10)
+  if luck == 0 { panic("the library crashed before the call") }
+  if luck == 1 { return timed_out }
+  answer = call()
+  if luck == 2 { panic("the library crashed after the call") }
+  if luck == 3 { timed_out } else { answer }
+}

@@ -2,6 +2,7 @@ import cli
 import error
 import grants
 import io
+import reopen
 import ./book { LotExists, LotName }
 import ./book_file
 import ./lot { CountDays, Method }
@@ -65,7 +66,7 @@ fn run_robot(lab: Path, robot_folder: Path, pause: Duration, until_done: Bool) {
     fail error.other("the robot is already being run for this lab")
   }
 
-  session = Session.open(grants.writable(robot_folder)) catch e {
+  session = reopen.after_crash(() => Session.open(grants.writable(robot_folder))) catch e {
     fail error.other("couldn't open a session to the chambers: {e}")
   }
 

@@ -1,9 +1,11 @@
+import sim
 import server/scenarios {
   CommandResult, HostProcess, check_all_or_nothing, check_concurrent, read_file, run_command,
   start_command, wait, write_file,
 }
-import ./fake_robot { FakeRobot, Placed }
+import ./fake_robot { FakeRobot, Placed, Unreliable }
 import ./robot { Robot }
+import ./viability
 
 with Robot = FakeRobot {}
 
@@ -166,5 +168,83 @@ test "a tray goes elsewhere if someone takes its shelf" with scenarios {
     Robot.trays["stray"] = Placed { shelf: "A1", at: Clock.now() }
     expect running.wait_for_exit(24h * 8) == 0
     expect running.stdout().contains("placed oat/1 on A2") and Robot.trays.keys() == ["stray"]
+  })
+}
+
+test "a count of more seedlings than seeds isn't recorded, and the tray is counted again"
+    with scenarios {
+  sim.allow_panics(10)
+  with_tool(() => {
+    Robot.counts["oat/1"] = [100, 101]
+    _ = run_command("add oat rye -t 20 -d 7 -r 2")
+    running = start_command(run_to_end)
+    wait(24h * 8 - 1h)
+    expect running.stderr()
+      == "germinate: couldn't count oat/1: the robot's counts don't fit the seeds that were sown\n"
+    expect running.stdout().contains("counted rye/1")
+      and not running.stdout().contains("counted oat")
+
+    Robot.counts["oat/1"] = [100, 100]
+    expect running.wait_for_exit(24h) == 0
+    expect run_command("report").stdout.contains("for a mean of 100% (counted late, on day 8)")
+  })
+}
+
+// The counts of a lot's first test. Any retest has 90 in each replicate.
+data Sample { counts: [Near; 4], replicates: Replicates, is_warm: Bool }
+type Near = Int where 70 <= it <= 100
+type Samples = List<Sample> where 1 <= it.size <= 5
+
+fn Sample.seedlings(self) -> List<Int> { @counts[..@replicates].map(count => Int(count)) }
+
+// The spec's words, with none of the program's arithmetic.
+fn expected_result(counts: [Int]) -> (Int, Bool) {
+  exact = F64(counts.sum()) / F64(counts.size)
+  mean = (exact + 0.5).floor().to_int() else panic("a mean is a number")
+  allowed = viability.tolerance(counts.size, mean)
+  (mean, counts.any(high => counts.any(low => high - low > allowed)))
+}
+
+test "however the library crashes or hangs, each lot gets the right result" (samples: Samples)
+    with scenarios {
+  sim.allow_panics(1000)
+  for index, sample in samples { Robot.counts["lot{index}/1"] = sample.seedlings() }
+  with Robot = Unreliable {} {
+    with_tool(() => {
+      for index, sample in samples {
+        temperature = if sample.is_warm { 25 } else { 20 }
+        _ = run_command("add lot{index} -t {temperature} -d 4 -d 7 -r {sample.replicates}")
+      }
+
+      running = start_command("run --robot robot --every 24h --until-done")
+      expect running.wait_for_exit(24h * 1000) == 0
+      rows = run_command("report").stdout.lines().map(line => line.words().map(word => "{word}"))
+      for index, sample in samples {
+        (mean, is_retested) = expected_result(sample.seedlings())
+        tests = rows.filter(row => row[0] == "lot{index}")
+        expect tests.size == if is_retested { 2 } else { 1 }
+        expect tests[tests.size - 1][2 + sample.replicates]
+          == "{if is_retested { 90 } else { mean }}%"
+      }
+    })
+  }
+
+  expect Robot.trays.is_empty() and Robot.open.calls.size == 1
+  check_retests_follow_final_counts()
+}
+
+test "after a kill, a power cut or a bad disk, the next run finishes the work" with scenarios {
+  with_tool(() => {
+    Robot.temperatures = Map.of_pairs([("A1", 20)])
+    Robot.counts["oat/1"] = [70, 90]
+    _ = run_command("add oat rye -t 20 -d 7 -r 2")
+    simulate(() => {
+      _ = start_command("run --robot robot --every 168h --until-done").wait_for_exit(24h * 1000)
+    })
+
+    _ = finish_lots()
+    expect Robot.ever_placed == ["oat/1", "oat/2", "rye/1"] and Robot.trays.is_empty()
+    expect run_command("report").stdout.count("accepted") == 2
+    check_retests_follow_final_counts()
   })
 }
