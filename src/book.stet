@@ -50,11 +50,14 @@ pub fn Book.is_waiting(self, tray: Tray) -> Bool {
   tray.test_number == lot.latest_number() and lot.latest is :waiting
 }
 
-// Returns none unless the tray is growing.
-pub fn Book.next_count_at(self, tray: Tray) -> Moment? {
+pub fn Book.is_growing(self, tray: Tray) -> Bool {
   lot = @lot_of(tray)
-  :growing(growing) = lot.latest else return none
-  if tray.test_number == lot.latest_number() { growing.next_count_at(lot.method) } else { none }
+  tray.test_number == lot.latest_number() and lot.latest is :growing(_)
+}
+
+pub fn Book.is_count_due(self, tray: Tray, now: Moment) -> Bool {
+  lot = @lot_of(tray)
+  @is_growing(tray) and lot.latest is :growing(growing) and growing.next_count_at(lot.method) <= now
 }
 
 pub fn Book.has_final_count(self, tray: Tray) -> Bool {
@@ -121,7 +124,7 @@ pub fn Book.record_placing(edit self, tray: Tray, placed_at: Moment) {
 }
 
 pub fn Book.record_count(edit self, tray: Tray, count: Count) {
-  require @next_count_at(tray) is not none
+  require @is_growing(tray)
 
   edit lot = @lots.get(tray.lot) else panic("a tray's lot is in the book")
   lot.record_count(count)

@@ -40,8 +40,7 @@ fn count_due_trays(lab: Path, session: Session, edit warnings: Warnings) {
 
   book = book_file.load(lab)
   for _, tray in book.shelves {
-    due = book.next_count_at(tray) else continue
-    if now < due { continue }
+    if not book.is_count_due(tray, now) { continue }
     count = chambers.count(session, tray, book.lot_of(tray).method) catch Trouble(e) {
       warnings.add("couldn't count {tray.label()}: {e.reason}")
       continue
