@@ -1,3 +1,4 @@
+import glue
 import sim
 import server/scenarios {
   CommandResult, HostProcess, check_all_or_nothing, check_concurrent, read_file, run_command,
@@ -246,5 +247,25 @@ test "after a kill, a power cut or a bad disk, the next run finishes the work" w
     expect Robot.ever_placed == ["oat/1", "oat/2", "rye/1"] and Robot.trays.is_empty()
     expect run_command("report").stdout.count("accepted") == 2
     check_retests_follow_final_counts()
+  })
+}
+
+test "each call that the robot refuses is logged, and tried again" with scenarios {
+  with_tool(() => {
+    jammed = glue.LibraryError { message: "jammed" }
+    Robot.now.answer_next(:failed(jammed))
+    Robot.shelves.answer_next(:failed(jammed))
+    Robot.place.answer_next(:failed(jammed))
+    Robot.count.answer_next(:failed(jammed))
+    Robot.remove.answer_next(:failed(jammed))
+    _ = run_command("add oat -t 20 -d 7")
+    expect finish_lots().stderr().lines() == [
+      "germinate: couldn't read the robot's clock: jammed",
+      "germinate: couldn't list the shelves: jammed",
+      "germinate: couldn't place oat/1 on A1: jammed",
+      "germinate: couldn't count oat/1: jammed",
+      "germinate: couldn't remove oat/1 from A1: jammed",
+    ]
+    expect run_command("report").stdout.contains("accepted") and Robot.trays.is_empty()
   })
 }
