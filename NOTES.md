@@ -14,3 +14,16 @@
 4. A retest tray is never placed before its original's final count.
 5. No count is recorded that has more seedlings than seeds, and no final count is taken early.
 6. A crash, of the robot's library or of the tool, loses no lot and no recorded count, and the work carries on.
+
+## Other rules
+- One tray has all of a test's replicates. Its label is the lot's name and the test's number, as in `oat/2`.
+- A lot's name can be entered only once, and a lot can't be changed or withdrawn. A command that repeats a name adds none of its lots.
+- Waiting lots get shelves in the order that they were entered, so a retest goes before newer lots. A retest uses its original's method.
+- A lot waits, with a warning, until a chamber is at exactly its temperature. `--until-done` waits for it too.
+- Day N begins N times 24 hours after the tray was placed, by the robot's clock. Times are shown in UTC.
+- Each count is of all seedlings so far. Only the final one decides viability and retests.
+- If count days are missed, one count is taken for them all. A final count that's a day or more late still stands, and the report marks it.
+- A test that's out of tolerance shows its mean, but gives the lot no viability.
+- A call to the robot that fails, crashes or takes over 10 minutes is tried again each round, with no limit, while other trays carry on. Its warning is logged when the problem begins. But while a call is still hanging, the robot is given no other.
+- A shelf that's kept for a tray goes on being kept if the robot stops listing it. If another tray or temperature turns up there before the tray is placed, the tray gets a new shelf.
+- `run` stops if the session can't be opened at the start, or the records can't be read or saved. Only one `run` can use a lab at a time.
