@@ -27,7 +27,7 @@ In a lab, leave `run --robot DIR` running, and use `add` and `report` beside it.
 ## What's proved
 - Viability is the mean of the replicates, rounded half up.
 - A lot gets a retest exactly when a final count's spread exceeds the tolerance for its mean and number of replicates. A spread of 4 or less never gets one, and a spread over 20 always does.
-- A count is final exactly when the robot took it on or after the method's last day.
+- A count is final exactly when it's dated on or after the method's last day.
 - A tray is only given a shelf that the robot reported as empty and at the method's temperature, and that isn't being kept for another tray. The robot is only told to place it on the shelf that it was given.
 
 ## What's checked at run time
@@ -38,6 +38,6 @@ In a lab, leave `run --robot DIR` running, and use `add` and `report` beside it.
 - The numbers in the tolerance tables, against the formula that they come from.
 - That shelves are freed at the right times, so that none ever holds two trays, and that a retest isn't placed before its original's final count. These are tested against a robot that crashes and hangs, and through kills and power cuts.
 - That the session carries on after the Python process really dies.
-- When counts fall due, the order of lots, saving, commands that run at once, and the report.
+- When counts fall due, passing the robot's counts and dates on to the records, the order of lots, saving, commands that run at once, and the report.
 
 Nothing is proved about the Python code, and the robot's clock is taken at its word.

@@ -4,7 +4,7 @@ import runtime
 import tasks
 import ./book { Shelf, Tray }
 import ./lot { Count, Method }
-import ./robot { Session }
+import ./robot { Robot, Session }
 import ./viability { Percent, seeds_per_replicate }
 
 // The robot may have done what was asked even so.
@@ -27,6 +27,8 @@ pub fn shelves(session: Session) -> List<Shelf> {
 }
 
 pub fn place(session: Session, tray: Tray, shelf: Str, method: Method) -> Moment {
+  claim before Robot.place(_, label, to, _, _) { label == tray.label() and to == shelf }
+
   match contained(
     () => session.place(tray.label(), shelf, method.replicates, seeds_per_replicate)
   ) {

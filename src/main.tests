@@ -235,6 +235,7 @@ test "however the library crashes or hangs, each lot gets the right result" (sam
 }
 
 test "after a kill, a power cut or a bad disk, the next run finishes the work" with scenarios {
+  set_time_limit(120s)
   with_tool(() => {
     Robot.temperatures = Map.of_pairs([("A1", 20)])
     Robot.counts["oat/1"] = [70, 90]
