@@ -3,9 +3,10 @@
 ## Open questions
 1. **Which robot library?** SPEC.md names none. robot/labrobot.py stands in for it, and makes its counts up. The real one has to be put behind src/robot.py, and has to know the time and which tray is on each shelf, even after a crash.
 2. **Which tolerance tables?** SPEC.md gives none. Those in src/viability.stet are for 2, 3 and 4 replicates of 100 seeds, and were worked out by Miles's formula for a two-way test at 2.5%, on which ISTA's are based. No published copy was at hand, and rounding may move a row's edge by one, so check them against the lab's rules before use. Other numbers of replicates are refused.
-3. **Does a retest replace its original?** Here it does: it's judged alone, and a lot's viability is that of its first test within tolerance. ISTA's rules would compare the two tests and average them.
-4. **Is there a last retest?** SPEC.md says "exactly when", so a retest that's out of tolerance is retested too, with no limit.
-5. **What's fit for sale?** SPEC.md gives no minimum, so the tool reports viability and leaves the verdict to the lab.
+3. **What's the tolerance for a mean of 1%?** The tables' last row is for 99% and 2%, and it's also used for 0%, 1% and 100%. That only matters at 1%, where the formula allows less: 2 for three replicates in place of 4, and 3 for four in place of 5. So `0 0 0 5` is accepted, and the formula would retest it.
+4. **Does a retest replace its original?** Here it does: it's judged alone, and a lot's viability is that of its first test within tolerance. ISTA's rules would compare the two tests and average them.
+5. **Is there a last retest?** SPEC.md says "exactly when", so a retest that's out of tolerance is retested too, with no limit.
+6. **What's fit for sale?** SPEC.md gives no minimum, so the tool reports viability and leaves the verdict to the lab.
 
 ## Rules that must always hold
 1. Viability is the mean of the replicates' percentages, rounded half up to a whole percent.

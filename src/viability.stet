@@ -29,7 +29,8 @@ pub fn spread(seedlings: Seedlings) -> Percent {
 
 // Returns the largest spread that's allowed.
 pub fn tolerance(replicates: Replicates, viability: Percent) -> Int {
-  // The tables mirror around 50.5%, so 2% shares a row with 99%, and 50% with 51%.
+  // The tables mirror around 50.5%, so 2% shares a row with 99%, and 50% with 51%. That row is the
+  // last, and also serves for 0%, 1% and 100%.
   row = max(viability, 101 - viability)
   match replicates {
     2 => tolerance_of_two(row)
@@ -53,6 +54,9 @@ pub fn needs_retest(seedlings: Seedlings) -> Bool {
   claim result or every high in seedlings {
     every low in seedlings { high - low <= 20 }
   }
+
+  // A dead lot and a perfect one never cost a retest, though the tables have no row of their own.
+  claim if mean(seedlings) is 0 | 100 { not result }
 
   spread(seedlings) > tolerance(seedlings.size, mean(seedlings))
 }

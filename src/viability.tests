@@ -37,3 +37,14 @@ test "every row follows Miles's formula" {
     }
   }
 }
+
+// The formula has no answer for 0%, and gives 2, 2 and 3 for 1% and 100%. NOTES.md asks about this.
+test "the means 0, 1 and 100 share the last row" {
+  viability = each(0, 1, 100)
+  expect [tolerance(2, viability), tolerance(3, viability), tolerance(4, viability)] == [4, 4, 5]
+}
+
+test "the widest spreads that have a mean of 1% are accepted" {
+  seedlings: Seedlings = each([0, 2], [0, 0, 4], [0, 0, 0, 5])
+  expect mean(seedlings) == 1 and not needs_retest(seedlings)
+}
