@@ -23,7 +23,31 @@ pub type Lot {
   claim every earlier in @retested { needs_retest(earlier.final_count.seedlings) }
   claim if @latest is :finished(done) { not needs_retest(done.final_count.seedlings) }
 
+  // Every count is of the method's replicates, so it's judged by the method's table.
+  claim every earlier in @retested { earlier.has_replicates(@method.replicates) }
+  claim if @latest is :finished(done) { done.has_replicates(@method.replicates) }
+  claim if @latest is :growing(tray) { have_replicates(tray.counts, @method.replicates) }
+
+  // No final count is early.
+  claim every earlier in @retested { earlier.ran_its_course(@method) }
+  claim if @latest is :finished(done) { done.ran_its_course(@method) }
+
+  claim every method { @method == old @method }
+
 pub Lot is Json
+
+spec fn have_replicates(counts: [Count], replicates: Int) -> Bool {
+  every count in counts { count.seedlings.size == replicates }
+}
+
+spec fn Finished.has_replicates(self, replicates: Int) -> Bool {
+  have_replicates(@early_counts, replicates) and @final_count.seedlings.size == replicates
+}
+
+// Whether all of the method's days had come by the final count.
+pub spec fn Finished.ran_its_course(self, method: Method) -> Bool {
+  every day in method.count_days { @placed_at + 24h * day <= @final_count.at }
+}
 
 // Days are counted in whole periods of 24 hours, so a tray that's placed late at night gets as long
 // as any other.
@@ -55,7 +79,7 @@ pub fn Lot.record_placing(edit self, placed_at: Moment) {
 
 // After a final count that's out of tolerance, the latest test is a retest that's waiting.
 pub fn Lot.record_count(edit self, count: Count) {
-  require @latest is :growing(_)
+  require @latest is :growing(_) and count.seedlings.size == @method.replicates
   claim if old @latest is :growing(tray) {
     if @method.count_days.any(day => count.at < tray.placed_at + 24h * day) {
       @retested == old @retested
@@ -82,6 +106,7 @@ pub fn Lot.record_count(edit self, count: Count) {
 
 fn Growing.finish(self, final_count: Count) -> Finished {
   claim result.final_count == final_count
+  claim result.placed_at == @placed_at and result.early_counts == @counts
 
   Finished { placed_at: @placed_at, early_counts: @counts, final_count }
 }

@@ -1,0 +1,45 @@
+// A book from the middle of a run, with a retest, an accepted test, a first test and a lot that
+// waits. It was saved before most of the claims on Book and Lot were written.
+const saved_book: [u8] = embed "../testdata/book.json"
+
+// Returns that book, with one part changed.
+fn edited(part: Str, replacement: Str) -> Text {
+  text = saved_book.utf8() else panic("JSON is text")
+  expect text.count(part) == 1
+  text.replace(part, replacement)
+}
+
+fn breaks_a_rule(text: Str) -> Bool {
+  _ = decode(text) catch e { return "{e}".contains("breaks a rule") }
+  false
+}
+
+test "a book that an earlier version saved is read, with nothing lost" {
+  expect json.encode(decode(saved_book)).bytes == saved_book.trim()
+}
+
+test "a count has to have its method's number of replicates" {
+  (counts, fewer) = each(
+    ("[70,90,80,80]}}", "[70,90]}}"),  // The final count of a test that was retested,
+    ("[70,90,80,80]}]", "[70,90]}]"),  // and its early count.
+    ("[59,64,59,59]", "[59,64]"),      // The same, of a test that was accepted.
+    ("[35,44,41,35]", "[35,44]"),
+    ("[45,49,40,57]", "[45,49,40]"),  // A tray that's still growing.
+  )
+
+  expect breaks_a_rule(edited(counts, fewer))
+}
+
+test "a final count can't be dated before its method's last day" {
+  seedlings = each("[70,90,80,80]", "[59,64,59,59]")
+  early = edited(
+    `08T09:00:00.000Z","seedlings":` + seedlings,
+    `08T08:59:59.999Z","seedlings":` + seedlings,
+  )
+  expect breaks_a_rule(early)
+}
+
+test "a test has to be retested exactly when it's out of tolerance" {
+  (counts, other) = each(("[70,90,80,80]}}", "[80,80,80,80]}}"), ("[59,64,59,59]", "[39,84,59,59]"))
+  expect breaks_a_rule(edited(counts, other))
+}
