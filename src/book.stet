@@ -21,6 +21,11 @@ pub type Book {
 }
   claim every _, tray in @shelves { @lots.has(tray.lot) }
 
+  // No lot, method or count is ever lost or altered.
+  claim every method {
+    every name, was in old @lots { @lots.get(name) is some(lot) and lot.keeps_records_of(was) }
+  }
+
   // A shelf that's kept for one tray is never given to another.
   claim every method except [free] {
     every name, tray in old @shelves { @shelves.get(name) == tray }
@@ -118,6 +123,8 @@ pub fn Book.free(edit self, shelf_name: Str) {
 
 pub fn Book.record_placing(edit self, tray: Tray, placed_at: Moment) {
   require @is_waiting(tray)
+  claim @lots[tray.lot].has_gained_placing(old @lots[tray.lot], placed_at)
+  claim @differs_only_in(tray.lot, old self)
 
   edit lot = @lots.get(tray.lot) else panic("a tray's lot is in the book")
   lot.record_placing(placed_at)
@@ -125,7 +132,16 @@ pub fn Book.record_placing(edit self, tray: Tray, placed_at: Moment) {
 
 pub fn Book.record_count(edit self, tray: Tray, count: Count) {
   require @is_growing(tray)
+  claim @lots[tray.lot].has_gained_count(old @lots[tray.lot], count)
+  claim @differs_only_in(tray.lot, old self)
 
   edit lot = @lots.get(tray.lot) else panic("a tray's lot is in the book")
   lot.record_count(count)
+}
+
+// Whether the shelves, the order of the lots and every lot but this one are as they were.
+spec fn Book.differs_only_in(self, changed: Str, was: Book) -> Bool {
+  identical(@shelves, was.shelves)
+    and @lots.keys() == was.lots.keys()
+    and every name, lot in was.lots { name == changed or @lots.get(name) == lot }
 }

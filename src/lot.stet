@@ -32,7 +32,7 @@ pub type Lot {
   claim every earlier in @retested { earlier.ran_its_course(@method) }
   claim if @latest is :finished(done) { done.ran_its_course(@method) }
 
-  claim every method { @method == old @method }
+  claim every method { @keeps_records_of(old self) }
 
 pub Lot is Json
 
@@ -65,14 +65,61 @@ pub fn Growing.next_count_at(self, method: Method) -> Moment {
   due_at(@placed_at, ahead.min() else method.final_day())
 }
 
-pub fn Lot.new(method: Method) -> Lot { Lot { method } }
+pub fn Lot.new(method: Method) -> Lot {
+  claim result.method == method and result.retested.is_empty() and result.latest is :waiting
+
+  Lot { method }
+}
 
 // The first test is number 1.
 pub fn Lot.latest_number(self) -> Int { @retested.size + 1 }
 
+// Returns the test with this number, if it has had its final count.
+pub spec fn Lot.finished_test(self, number: Int) -> Finished? {
+  if number == @retested.size + 1 and @latest is :finished(done) { return done }
+  @retested.get(number - 1)
+}
+
+// Whether this lot still has the method, the dates and all of the counts that it had before.
+pub spec fn Lot.keeps_records_of(self, was: Lot) -> Bool {
+  @method == was.method and @retested.starts_with(was.retested) and match was.latest {
+    :waiting => true
+    :growing(tray) => if @finished_test(was.retested.size + 1) is some(done) {
+      done.placed_at == tray.placed_at and done.early_counts.starts_with(tray.counts)
+    } else {
+      @latest is :growing(now)
+        and now.placed_at == tray.placed_at
+        and now.counts.starts_with(tray.counts)
+    }
+    :finished(_) => self == was
+  }
+}
+
+// Whether all that has changed is that the waiting test has been placed.
+pub spec fn Lot.has_gained_placing(self, was: Lot, placed_at: Moment) -> Bool {
+  @method == was.method and @retested == was.retested and @latest == :growing(Growing { placed_at })
+}
+
+// Whether all that has changed is that the growing test has this count, and any verdict on it.
+pub spec fn Lot.has_gained_count(self, was: Lot, count: Count) -> Bool {
+  :growing(tray) = was.latest else return false
+  done = Finished { placed_at: tray.placed_at, early_counts: tray.counts, final_count: count }
+  @method == was.method
+    and if @method.count_days.any(day => count.at < tray.placed_at + 24h * day) {
+      @retested == was.retested
+        and @latest is :growing(now)
+        and now.placed_at == tray.placed_at
+        and now.counts == tray.counts + [count]
+    } else if needs_retest(count.seedlings) {
+      @retested == was.retested + [done] and @latest is :waiting
+    } else {
+      @retested == was.retested and @latest == :finished(done)
+    }
+}
+
 pub fn Lot.record_placing(edit self, placed_at: Moment) {
   require @latest is :waiting
-  claim @latest == :growing(Growing { placed_at }) and @retested == old @retested
+  claim @has_gained_placing(old self, placed_at)
 
   @latest = :growing(Growing { placed_at })
 }
@@ -80,18 +127,7 @@ pub fn Lot.record_placing(edit self, placed_at: Moment) {
 // After a final count that's out of tolerance, the latest test is a retest that's waiting.
 pub fn Lot.record_count(edit self, count: Count) {
   require @latest is :growing(_) and count.seedlings.size == @method.replicates
-  claim if old @latest is :growing(tray) {
-    if @method.count_days.any(day => count.at < tray.placed_at + 24h * day) {
-      @retested == old @retested
-        and @latest is :growing(now)
-        and now.placed_at == tray.placed_at
-        and now.counts == tray.counts + [count]
-    } else if needs_retest(count.seedlings) {
-      @retested == old @retested + [tray.finish(count)] and @latest is :waiting
-    } else {
-      @retested == old @retested and @latest == :finished(tray.finish(count))
-    }
-  }
+  claim @has_gained_count(old self, count)
 
   :growing(tray) = @latest else panic("only a growing tray is counted")
   if count.at < due_at(tray.placed_at, @method.final_day()) {
@@ -106,7 +142,6 @@ pub fn Lot.record_count(edit self, count: Count) {
 
 fn Growing.finish(self, final_count: Count) -> Finished {
   claim result.final_count == final_count
-  claim result.placed_at == @placed_at and result.early_counts == @counts
 
   Finished { placed_at: @placed_at, early_counts: @counts, final_count }
 }
