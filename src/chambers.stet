@@ -19,6 +19,10 @@ pub fn now(session: Session) -> Moment {
 }
 
 pub fn shelves(session: Session) -> List<Shelf> {
+  claim if succeeds {
+    any Robot.shelves(_) returned :ok(seen) { seen == result }
+  }
+
   match contained(() => session.shelves()) {
     :ok(seen) => seen
     :failed(e) => fail refused(e)
@@ -27,7 +31,13 @@ pub fn shelves(session: Session) -> List<Shelf> {
 }
 
 pub fn place(session: Session, tray: Tray, shelf: Str, method: Method) -> Moment {
-  claim before Robot.place(_, label, to, _, _) { label == tray.label() and to == shelf }
+  claim before Robot.place(_, label, to, replicates, seeds) {
+    label == tray.label() and to == shelf and replicates == method.replicates and seeds == 100
+  }
+
+  claim if succeeds {
+    any Robot.place(_, _, _, _, _) returned :ok(at) { at == result }
+  }
 
   match contained(
     () => session.place(tray.label(), shelf, method.replicates, seeds_per_replicate)
@@ -39,6 +49,17 @@ pub fn place(session: Session, tray: Tray, shelf: Str, method: Method) -> Moment
 }
 
 pub fn count(session: Session, tray: Tray, method: Method) -> Count {
+  claim before Robot.count(_, label, replicates, seeds) {
+    label == tray.label() and replicates == method.replicates and seeds == 100
+  }
+
+  claim if succeeds { result.seedlings.size == method.replicates }
+  claim if succeeds {
+    any Robot.count(_, _, _, _) returned :ok(photograph) {
+      result.at == photograph.at and result.seedlings == photograph.seedlings
+    }
+  }
+
   match contained(() => session.count(tray.label(), method.replicates, seeds_per_replicate)) {
     :ok(photograph) => Count {
       at: photograph.at,
@@ -50,6 +71,9 @@ pub fn count(session: Session, tray: Tray, method: Method) -> Count {
 }
 
 pub fn remove(session: Session, tray: Tray) {
+  claim before Robot.remove(_, label) { label == tray.label() }
+  claim if succeeds { Robot.remove returned :ok }
+
   match contained(() => session.remove(tray.label())) {
     :ok => {}
     :failed(e) => fail refused(e)

@@ -34,6 +34,20 @@ pub fn run(lab: Path, session: Session, pause: Duration, until_done: Bool) {
 }
 
 fn count_due_trays(lab: Path, session: Session, edit warnings: Warnings) {
+  // A tray is counted by its own lot's method, and that count is recorded for it and no other.
+  claim before chambers.count(_, tray, method) {
+    last book_file.load returned book and book.lots.get(tray.lot)?.method == method
+  }
+
+  claim before Book.record_count(_, tray, count) {
+    last chambers.count(_, counted, _) returned taken and counted == tray and taken == count
+  }
+
+  // No count is dropped.
+  claim if succeeds {
+    after chambers.count(_, tray, _) returned count { Book.record_count(_, tray, count) returned _ }
+  }
+
   now = chambers.now(session) catch Trouble(e) {
     return warnings.add("couldn't read the robot's clock: {e.reason}")
   }
@@ -82,6 +96,15 @@ fn place_waiting_trays(lab: Path, session: Session, edit warnings: Warnings) {
   // A tray only goes to the shelf that's been saved for it, and only as its lot's latest test.
   claim before chambers.place(_, tray, shelf, _) {
     last assign_shelves returned book and book.shelves.get(shelf) == tray and book.is_waiting(tray)
+  }
+
+  claim before chambers.place(_, tray, _, method) {
+    last assign_shelves returned book and book.lots.get(tray.lot)?.method == method
+  }
+
+  // A tray's days are counted from when the robot says that it was placed.
+  claim before Book.record_placing(_, tray, placed_at) {
+    last chambers.place(_, placed, _, _) returned at and placed == tray and at == placed_at
   }
 
   seen = chambers.shelves(session) catch Trouble(e) {
