@@ -20,6 +20,21 @@ pub type Book {
   pub readonly shelves: Map<Text, Tray> = Map(),
 }
   claim every _, tray in @shelves { @lots.has(tray.lot) }
+  claim every _, tray in @shelves { 1 <= tray.test_number <= @lots[tray.lot].retested.size + 1 }
+
+  // A tray has one shelf at most.
+  // allow(slow-guard): a robot has only so many shelves, however many lots there are
+  claim every name, tray in @shelves {
+    every other, kept_for in @shelves { name == other or tray != kept_for }
+  }
+
+  // A tray has a shelf from when it's placed until its final count.
+  // allow(slow-guard): only a growing lot is looked for, and those are no more than the shelves
+  claim every name, lot in @lots {
+    lot.latest is not :growing(_) or any _, tray in @shelves {
+      tray.lot == name and tray.test_number == lot.retested.size + 1
+    }
+  }
 
   // No lot, method or count is ever lost or altered.
   claim every method {
@@ -27,7 +42,7 @@ pub type Book {
   }
 
   // A shelf that's kept for one tray is never given to another.
-  claim every method except [free] {
+  claim every method except [free, free_lost_shelves, record_removal] {
     every name, tray in old @shelves { @shelves.get(name) == tray }
   }
 
@@ -71,6 +86,11 @@ pub fn Book.has_final_count(self, tray: Tray) -> Bool {
 }
 
 pub fn Book.shelf_of(self, tray: Tray) -> Text? {
+  claim if result is some(name) { @shelves.get(name) == tray }
+  claim if result is none {
+    every _, kept_for in @shelves { kept_for != tray }
+  }
+
   for name, kept_for in @shelves {
     if kept_for == tray { return name }
   }
@@ -96,6 +116,8 @@ pub fn Book.assign_shelves(edit self, seen: [Shelf]) {
   assigned = Set.of(@shelves.values())
   empty = seen.filter(shelf => shelf.tray is none and not @shelves.has(shelf.name))
   for name, lot in @lots {
+    invariant every _, tray in @shelves { assigned.has(tray) or not _rest.has(tray.lot) }
+
     tray = Tray { lot: name, test_number: lot.latest_number() }
     if lot.latest is not :waiting or assigned.has(tray) { continue }
     found = empty.first_where(shelf => {
@@ -106,23 +128,70 @@ pub fn Book.assign_shelves(edit self, seen: [Shelf]) {
   }
 }
 
-// Whether a shelf has stopped suiting the tray that it's kept for, before that tray got there.
-pub fn Book.has_lost_shelf(self, tray: Tray, shelf: Shelf) -> Bool {
+// Frees each shelf that has stopped suiting the tray that it's kept for, before that tray got
+// there.
+pub fn Book.free_lost_shelves(edit self, seen: [Shelf]) {
+  claim identical(@lots, old @lots)
+  claim every name, tray in @shelves { (old @shelves).get(name) == tray }
+
+  // A tray that has been placed keeps its shelf, whatever the robot sees.
+  claim every name, tray in old @shelves {
+    @shelves.has(name) == (@was_placed(tray) or @is_still_suited(name, tray, seen))
+  }
+
+  for done, shelf in seen {
+    invariant identical(@lots, old @lots)
+    invariant every name, tray in @shelves { (old @shelves).get(name) == tray }
+    invariant every name, tray in old @shelves {
+      @shelves.has(name) == (@was_placed(tray) or @is_still_suited(name, tray, seen[..done]))
+    }
+
+    tray = @shelves.get(shelf.name) else continue
+    if @has_lost_shelf(tray, shelf) { @free(shelf.name) }
+  }
+}
+
+spec fn Book.was_placed(self, tray: Tray) -> Bool {
+  @lots.get(tray.lot) is some(lot)
+    and (tray.test_number <= lot.retested.size or lot.latest is not :waiting)
+}
+
+// A shelf that has the tray on it suits it, since the robot may have placed it and given no answer.
+spec fn Book.is_still_suited(self, name: Str, tray: Tray, seen: [Shelf]) -> Bool {
+  every shelf in seen {
+    shelf.name != name
+      or shelf.tray == tray.label()
+      or (shelf.tray is none and shelf.temperature == @lots.get(tray.lot)?.method.temperature)
+  }
+}
+
+fn Book.has_lost_shelf(self, tray: Tray, shelf: Shelf) -> Bool {
   @is_waiting(tray) and match shelf.tray {
     some(label) => label != tray.label()
     none => shelf.temperature != @lot_of(tray).method.temperature
   }
 }
 
-pub fn Book.free(edit self, shelf_name: Str) {
+// Frees the shelf of a tray that the robot has taken out.
+pub fn Book.record_removal(edit self, shelf_name: Str) {
+  require @shelves.get(shelf_name) is some(tray) and @has_final_count(tray)
   claim identical(@lots, old @lots) and not @shelves.has(shelf_name)
   claim every name, tray in old @shelves { name == shelf_name or @shelves.get(name) == tray }
+
+  @free(shelf_name)
+}
+
+fn Book.free(edit self, shelf_name: Str) {
+  proved require if @shelves.get(shelf_name) is some(tray) { not @is_growing(tray) }
+  claim identical(@lots, old @lots) and not @shelves.has(shelf_name)
+  claim every name, tray in old @shelves { name == shelf_name or @shelves.get(name) == tray }
+  claim every name, tray in @shelves { (old @shelves).get(name) == tray }
 
   @shelves.retain((name, _) => name != shelf_name)
 }
 
 pub fn Book.record_placing(edit self, tray: Tray, placed_at: Moment) {
-  require @is_waiting(tray)
+  require @is_waiting(tray) and @shelf_of(tray) is not none
   claim @lots[tray.lot].has_gained_placing(old @lots[tray.lot], placed_at)
   claim @differs_only_in(tray.lot, old self)
 

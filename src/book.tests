@@ -52,7 +52,7 @@ test "a retest waits for its original to be removed, and then goes before a newe
   book.assign_shelves([empty_shelf("A1")])
   expect book.layout() == "A1=oat/1" and book.has_final_count(first_tray("oat"))
 
-  book.free("A1")
+  book.record_removal("A1")
   book.assign_shelves([empty_shelf("A1")])
   expect book.layout() == "A1=oat/2"
 }
@@ -64,4 +64,26 @@ test "a waiting tray loses its shelf to another tray or another temperature" {
   expect book.has_lost_shelf(tray, empty_shelf("A1", 25))
   expect not book.has_lost_shelf(tray, Shelf { ..empty_shelf("A1"), tray: "oat/1" })
   expect not book.has_lost_shelf(tray, empty_shelf("A1"))
+}
+
+test "a tray that has been placed keeps its shelf, whatever the robot sees" {
+  var book = book_of(["oat"])
+  book.assign_shelves([empty_shelf("A1")])
+  book.record_placing(first_tray("oat"), Moment.epoch())
+  if each(false, true) {
+    final_count = Count { at: Moment.epoch() + 168h, seedlings: [each(60, 90), 90] }
+    book.record_count(first_tray("oat"), final_count)
+  }
+
+  book.free_lost_shelves([
+    Shelf { name: "A1", temperature: each(20, 25), tray: each(none, "stray") },
+  ])
+  expect book.layout() == "A1=oat/1"
+}
+
+test "a waiting tray keeps a shelf that suits it, or that the robot stops listing" {
+  var book = book_of(["oat", "rye", "pea"])
+  book.assign_shelves([empty_shelf("A1"), empty_shelf("A2"), empty_shelf("A3")])
+  book.free_lost_shelves([empty_shelf("A2"), empty_shelf("A3", 25)])
+  expect book.layout() == "A1=oat/1 A2=rye/1"
 }

@@ -43,3 +43,27 @@ test "a test has to be retested exactly when it's out of tolerance" {
   (counts, other) = each(("[70,90,80,80]}}", "[80,80,80,80]}}"), ("[59,64,59,59]", "[39,84,59,59]"))
   expect breaks_a_rule(edited(counts, other))
 }
+
+test "a tray can't have two shelves" {
+  expect breaks_a_rule(edited(`"shelves":{`, `"shelves":{"A3":{"lot":"pea","test_number":1},`))
+}
+
+test "a growing tray can't be without its shelf" {
+  // The second leaves a shelf for the lot, but for its earlier test.
+  (kept, other) = each((`"lot":"pea"`, `"lot":"bean"`), (`"test_number":2`, `"test_number":1`))
+  expect breaks_a_rule(edited(kept, other))
+}
+
+test "a shelf can only be kept for a test that has been booked" {
+  (lot, test_number, is_booked) = each(
+    ("bean", 1, true),
+    ("oat", 1, true),
+    ("bean", 2, false),
+    ("rye", 2, false),
+    ("rye", 0, false),
+    ("rice", 1, false),
+  )
+
+  shelf = "\"A3\":\{\"lot\":\"{lot}\",\"test_number\":{test_number}},"
+  expect breaks_a_rule(edited(`"shelves":{`, `"shelves":{` + shelf)) == not is_booked
+}

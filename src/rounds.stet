@@ -72,7 +72,7 @@ fn remove_finished_trays(lab: Path, session: Session, edit warnings: Warnings) {
   }
 
   // A shelf isn't free until the robot has said that its tray is out.
-  claim before free_shelf(_, shelf) {
+  claim before Book.record_removal(_, shelf) {
     last book_file.load returned book
       and last chambers.remove(_, tray) returned _
       and book.shelves.get(shelf) == tray
@@ -86,11 +86,9 @@ fn remove_finished_trays(lab: Path, session: Session, edit warnings: Warnings) {
       continue
     }
 
-    free_shelf(lab, shelf)
+    _ = book_file.change(lab, (edit latest) => latest.record_removal(shelf))
   }
 }
-
-fn free_shelf(lab: Path, shelf: Str) { _ = book_file.change(lab, (edit book) => book.free(shelf)) }
 
 fn place_waiting_trays(lab: Path, session: Session, edit warnings: Warnings) {
   // A tray only goes to the shelf that's been saved for it, and only as its lot's latest test.
@@ -127,11 +125,7 @@ fn place_waiting_trays(lab: Path, session: Session, edit warnings: Warnings) {
 
 fn assign_shelves(lab: Path, seen: [Shelf]) -> Book {
   book_file.change(lab, (edit book) => {
-    for shelf in seen {
-      tray = book.shelves.get(shelf.name) else continue
-      if book.has_lost_shelf(tray, shelf) { book.free(shelf.name) }
-    }
-
+    book.free_lost_shelves(seen)
     book.assign_shelves(seen)
   })
 }
