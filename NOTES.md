@@ -27,4 +27,5 @@
 - A test that's out of tolerance shows its mean, but gives the lot no viability.
 - A call to the robot that fails, crashes or takes over 10 minutes is tried again each round, with no limit, while other trays carry on. Its warning is logged when the problem begins. But while a call is still hanging, the robot is given no other.
 - A shelf that's kept for a tray goes on being kept if the robot stops listing it. If another tray or temperature turns up there before the tray is placed, the tray gets a new shelf.
+- A shelf that the robot lists more than once counts as empty only if it's empty each time.
 - `run` stops if the session can't be opened at the start, or the records can't be read or saved. Only one `run` can use a lab at a time.

@@ -113,10 +113,34 @@ pub fn Book.assign_shelves(edit self, seen: [Shelf]) {
       }
   }
 
+  // No shelf is given out while the robot sees a tray on it.
+  claim every shelf in seen {
+    shelf.tray is none or @shelves.has(shelf.name) == (old @shelves).has(shelf.name)
+  }
+
+  // Only a waiting tray gets a shelf, and none is left without while there's one to suit it.
+  claim every name, tray in @shelves { (old @shelves).has(name) or not @was_placed(tray) }
+  claim every name, lot in @lots { not @is_passed_over(name, lot, seen) }
+
   assigned = Set.of(@shelves.values())
-  empty = seen.filter(shelf => shelf.tray is none and not @shelves.has(shelf.name))
+  occupied = Set.of(seen.filter(shelf => shelf.tray is not none).map(shelf => shelf.name))
+  empty = seen.filter(shelf => not occupied.has(shelf.name) and not @shelves.has(shelf.name))
+  prove every shelf in seen {
+    not occupied.has(shelf.name)
+      or any same in seen { same.name == shelf.name and same.tray is not none }
+  }
+
+  prove every shelf in seen {
+    occupied.has(shelf.name) or @shelves.has(shelf.name) or empty.has(shelf)
+  }
+
   for name, lot in @lots {
     invariant every _, tray in @shelves { assigned.has(tray) or not _rest.has(tray.lot) }
+    invariant every other, earlier in @lots {
+      _rest.has(other) or not @is_passed_over(other, earlier, seen)
+    }
+
+    invariant every kept, tray in old @shelves { @shelves.get(kept) == tray }
 
     tray = Tray { lot: name, test_number: lot.latest_number() }
     if lot.latest is not :waiting or assigned.has(tray) { continue }
@@ -126,6 +150,17 @@ pub fn Book.assign_shelves(edit self, seen: [Shelf]) {
 
     if found is some(shelf) { @shelves[shelf.name] = tray }
   }
+}
+
+// Whether a lot is waiting with no shelf, though one that would suit it is spare.
+spec fn Book.is_passed_over(self, name: Str, lot: Lot, seen: [Shelf]) -> Bool {
+  lot.latest is :waiting
+    and (every _, tray in @shelves { tray.lot != name or tray.test_number <= lot.retested.size })
+    and any shelf in seen {
+      shelf.temperature == lot.method.temperature
+        and not @shelves.has(shelf.name)
+        and every same in seen { same.name != shelf.name or same.tray is none }
+    }
 }
 
 // Frees each shelf that has stopped suiting the tray that it's kept for, before that tray got

@@ -44,6 +44,13 @@ test "a shelf that's listed twice gets one tray" {
   expect book.layout() == "A1=oat/1"
 }
 
+test "a shelf that's listed both as empty and with a tray gets none" {
+  var book = book_of(["oat"]), seen: List<Shelf> = [empty_shelf("A1")]
+  seen.insert(each(0, 1), Shelf { ..empty_shelf("A1"), tray: "stray" })
+  book.assign_shelves(seen + [empty_shelf("A2")])
+  expect book.layout() == "A2=oat/1"
+}
+
 test "a retest waits for its original to be removed, and then goes before a newer lot" {
   var book = book_of(["oat", "rye"])
   book.assign_shelves([empty_shelf("A1")])

@@ -96,6 +96,13 @@ fn place_waiting_trays(lab: Path, session: Session, edit warnings: Warnings) {
     last assign_shelves returned book and book.shelves.get(shelf) == tray and book.is_waiting(tray)
   }
 
+  // The robot's latest list didn't have another tray on that shelf, whoever it belongs to.
+  claim before chambers.place(_, tray, name, _) {
+    last chambers.shelves returned seen and every shelf in seen {
+      shelf.name != name or shelf.tray is none or shelf.tray == tray.label()
+    }
+  }
+
   claim before chambers.place(_, tray, _, method) {
     last assign_shelves returned book and book.lots.get(tray.lot)?.method == method
   }
