@@ -1,6 +1,7 @@
 // The lab's lots, and which tray each shelf is kept for.
 import json { Json }
-import ./lot { Count, Lot, Method }
+import ./lot { Count, Finished, Lot, Method }
+import ./viability { needs_retest }
 
 pub type LotName = Text where not it.is_blank(), "can't be blank"
 
@@ -65,12 +66,36 @@ pub fn Book.add(edit self, name: LotName, method: Method) {
   @lots[name] = Lot.new(method)
 }
 
+pub spec fn Book.was_placed(self, tray: Tray) -> Bool {
+  @lots.get(tray.lot) is some(lot)
+    and 1 <= tray.test_number <= lot.retested.size + if lot.latest is :waiting { 0 } else { 1 }
+}
+
+// Returns the tray's test, if it has had its final count.
+pub spec fn Book.finished_test(self, tray: Tray) -> Finished? {
+  (try @lots.get(tray.lot)).finished_test(tray.test_number)
+}
+
+// Whether a tray is its lot's first, or else the one before has had a final count, on or after the
+// method's last day, that calls for a retest.
+pub spec fn Book.is_called_for(self, tray: Tray) -> Bool {
+  @lots.get(tray.lot) is some(lot)
+    and (tray.test_number == 1
+      or lot.finished_test(tray.test_number - 1) is some(original)
+        and original.ran_its_course(lot.method)
+        and needs_retest(original.final_count.seedlings))
+}
+
 pub fn Book.is_waiting(self, tray: Tray) -> Bool {
+  claim result == (@is_called_for(tray) and not @was_placed(tray))
+
   lot = @lot_of(tray)
   tray.test_number == lot.latest_number() and lot.latest is :waiting
 }
 
 pub fn Book.is_growing(self, tray: Tray) -> Bool {
+  claim result == (@was_placed(tray) and @finished_test(tray) is none)
+
   lot = @lot_of(tray)
   tray.test_number == lot.latest_number() and lot.latest is :growing(_)
 }
@@ -81,8 +106,11 @@ pub fn Book.is_count_due(self, tray: Tray, now: Moment) -> Bool {
 }
 
 pub fn Book.has_final_count(self, tray: Tray) -> Bool {
+  claim result == (@finished_test(tray) is not none)
+
   lot = @lot_of(tray)
-  tray.test_number < lot.latest_number() or lot.latest is :finished(_)
+  1 <= tray.test_number < lot.latest_number()
+    or (tray.test_number == lot.latest_number() and lot.latest is :finished(_))
 }
 
 pub fn Book.shelf_of(self, tray: Tray) -> Text? {
@@ -184,11 +212,6 @@ pub fn Book.free_lost_shelves(edit self, seen: [Shelf]) {
     tray = @shelves.get(shelf.name) else continue
     if @has_lost_shelf(tray, shelf) { @free(shelf.name) }
   }
-}
-
-spec fn Book.was_placed(self, tray: Tray) -> Bool {
-  @lots.get(tray.lot) is some(lot)
-    and (tray.test_number <= lot.retested.size or lot.latest is not :waiting)
 }
 
 // A shelf that has the tray on it suits it, since the robot may have placed it and given no answer.

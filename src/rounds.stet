@@ -67,8 +67,9 @@ fn count_due_trays(lab: Path, session: Session, edit warnings: Warnings) {
 }
 
 fn remove_finished_trays(lab: Path, session: Session, edit warnings: Warnings) {
+  // A tray stays in its chamber until its final count has been saved.
   claim before chambers.remove(_, tray) {
-    last book_file.load returned book and book.has_final_count(tray)
+    last book_file.load returned book and book.finished_test(tray) is not none
   }
 
   // A shelf isn't free until the robot has said that its tray is out.
@@ -91,9 +92,14 @@ fn remove_finished_trays(lab: Path, session: Session, edit warnings: Warnings) {
 }
 
 fn place_waiting_trays(lab: Path, session: Session, edit warnings: Warnings) {
-  // A tray only goes to the shelf that's been saved for it, and only as its lot's latest test.
+  // A tray only goes to the shelf that's been saved for it.
   claim before chambers.place(_, tray, shelf, _) {
-    last assign_shelves returned book and book.shelves.get(shelf) == tray and book.is_waiting(tray)
+    last assign_shelves returned book and book.shelves.get(shelf) == tray
+  }
+
+  // No test is run twice, and a retest isn't placed until its original's final count is saved.
+  claim before chambers.place(_, tray, _, _) {
+    last assign_shelves returned book and book.is_called_for(tray) and not book.was_placed(tray)
   }
 
   // The robot's latest list didn't have another tray on that shelf, whoever it belongs to.
@@ -131,6 +137,14 @@ fn place_waiting_trays(lab: Path, session: Session, edit warnings: Warnings) {
 }
 
 fn assign_shelves(lab: Path, seen: [Shelf]) -> Book {
+  claim if succeeds {
+    every shelf in seen {
+      if shelf.tray is some(label) and result.shelves.get(shelf.name) is some(tray) {
+        label == tray.label() or result.was_placed(tray)
+      }
+    }
+  }
+
   book_file.change(lab, (edit book) => {
     book.free_lost_shelves(seen)
     book.assign_shelves(seen)
