@@ -38,9 +38,7 @@ pub type Book {
   }
 
   // No lot, method or count is ever lost or altered.
-  claim every method {
-    every name, was in old @lots { @lots.get(name) is some(lot) and lot.keeps_records_of(was) }
-  }
+  claim every method { @keeps_records_of(old self) }
 
   // A shelf that's kept for one tray is never given to another.
   claim every method except [free, free_lost_shelves, record_removal] {
@@ -64,6 +62,12 @@ pub fn Book.add(edit self, name: LotName, method: Method) {
 
   if @lots.has(name) { fail LotExists { name } }
   @lots[name] = Lot.new(method)
+}
+
+pub spec fn Book.keeps_records_of(self, was: Book) -> Bool {
+  every name, earlier in was.lots {
+    @lots.get(name) is some(lot) and lot.keeps_records_of(earlier)
+  }
 }
 
 pub spec fn Book.was_placed(self, tray: Tray) -> Bool {

@@ -11,8 +11,24 @@ pub fn load(lab: Path) -> Book {
 
 // Applies a change to the latest book, and returns that once it's on the disk.
 pub fn change<E>(lab: Path, apply: readonly fn(edit Book) fails E) -> Book {
+  // It only returns once the book that it returns has been saved.
+  claim if succeeds { io.update returned _ }
+  claim if succeeds {
+    last json.encode<Book>(saved) returned _ and identical(saved, result)
+  }
+
   var changed = Book.new()
   io.update("{lab}/book.json", saved => {
+    claim if succeeds {
+      last json.encode<Book> returned text and result == text.bytes
+    }
+
+    // Whatever a command does, it saves each lot, method and count that the file had.
+    claim before json.encode<Book>(now) {
+      saved is none
+        or last decode(bytes) returned was and saved == bytes and now.keeps_records_of(was)
+    }
+
     changed = if saved is some(bytes) { decode(bytes) } else { Book.new() }
     apply(edit changed)
     json.encode(changed).into_bytes()

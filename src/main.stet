@@ -3,13 +3,27 @@ import error
 import grants
 import io
 import reopen
-import ./book { LotExists, LotName }
+import ./book { Book, LotExists, LotName }
 import ./book_file
+import ./chambers
 import ./lot { CountDays, Method }
 import ./report
-import ./robot { Session }
+import ./robot { Robot, Session }
 import ./rounds
 import ./viability { Replicates }
+
+// The claims in src/rounds.stet and src/book_file.stet hold for the whole program, since there's no
+// other way to move a tray, to record a step or to write a file.
+claim never uses Robot.place except [chambers.place]
+claim never uses Robot.remove except [chambers.remove]
+claim never uses chambers.place except [rounds.place_waiting_trays]
+claim never uses chambers.remove except [rounds.remove_finished_trays]
+claim never uses Book.record_placing except [rounds.place_waiting_trays]
+claim never uses Book.record_count except [rounds.count_due_trays]
+claim never uses Book.record_removal except [rounds.remove_finished_trays]
+claim never uses Book.free_lost_shelves except [rounds.place_waiting_trays]
+claim never uses Book.assign_shelves except [rounds.place_waiting_trays]
+claim never uses files except [files.read, io.make_folders, book_file.change, run_robot]
 
 // Schedules germination tests on the lab's robot, and works out each seed lot's viability.
 data Options {

@@ -9,7 +9,7 @@ import ./book { Book, Shelf, Tray }
 import ./book_file
 import ./chambers { Trouble }
 import ./report
-import ./robot { Session }
+import ./robot { Robot, Session }
 
 // Rounds come every minute or so, so a problem that lasts is only logged when it begins.
 type Warnings { last_round: Set<Text> = Set(), this_round: Set<Text> = Set() }
@@ -22,6 +22,8 @@ fn Warnings.add(edit self, message: Str) {
 // Only one of these may run on a lab at a time. Other commands only add lots, so what a round has
 // read about a tray stays true until that round changes it.
 pub fn run(lab: Path, session: Session, pause: Duration, until_done: Bool) {
+  claim never uses files except [files.read, book_file.change, Robot]
+
   var warnings = Warnings {}
   loop {
     count_due_trays(lab, session, edit warnings)
