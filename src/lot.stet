@@ -59,8 +59,21 @@ pub fn Method.final_day(self) -> Day {
   @count_days.max() else panic("a method has a count day")
 }
 
+spec fn Growing.was_counted_for(self, day: Day) -> Bool {
+  any count in @counts { count.at >= @placed_at + 24h * day }
+}
+
 // Returns when the next count is due. One count stands for all of the days that had come by then.
 pub fn Growing.next_count_at(self, method: Method) -> Moment {
+  claim any day in method.count_days {
+    result == @placed_at + 24h * day and (not @was_counted_for(day) or day == method.final_day())
+  }
+
+  claim every day in method.count_days { @was_counted_for(day) or result <= @placed_at + 24h * day }
+
+  // The final count is always owed, whatever the earlier ones were.
+  claim result <= @placed_at + 24h * method.final_day()
+
   ahead = method.count_days.filter(day => @counts.all(count => count.at < due_at(@placed_at, day)))
   due_at(@placed_at, ahead.min() else method.final_day())
 }
