@@ -94,3 +94,112 @@ test "a waiting tray keeps a shelf that suits it, or that the robot stops listin
   book.free_lost_shelves([empty_shelf("A2"), empty_shelf("A3", 25)])
   expect book.layout() == "A1=oat/1 A2=rye/1"
 }
+
+// The robot only knows a tray by its label.
+test "no two trays have the same label" {
+  var labels = Set<Text>()
+  for lot in ["a", "A", "a ", "a1", "a/", "a/1", "a/1/"] {
+    for test_number in [1, 2, 11, 12] { labels.add(Tray { lot, test_number }.label()) }
+  }
+
+  expect labels.size == 7 * 4
+}
+
+// With few shelves, generated steps often meet on the same one.
+type Slot = Int where 0 <= it <= 2
+type Sight = cool | warm | own_tray | stray | unlisted
+
+type Step =
+  | add(is_warm: Bool)
+  | look([Sight; 3])
+  | advance(Slot, is_retested: Bool)  // The tray there is placed, counted or removed.
+
+// The model follows NOTES.md, and has a plain list of every test in the order of the lots.
+type Stage = waiting | growing | counted
+data ModelTest { tray: Tray, temperature: Int, stage: Stage = :waiting, slot: Slot? = none }
+
+fn model_look(edit tests: List<ModelTest>, sights: [Sight; 3]) {
+  for edit one in tests {
+    if one.stage is :waiting and one.slot is some(slot) {
+      if sights[slot] is :stray | :cool | :warm and not suits(sights[slot], one) { one.slot = none }
+    }
+  }
+
+  for at in 0..tests.size {
+    for slot in 0..3 {
+      is_spare = suits(sights[slot], tests[at]) and tests.all(other => other.slot != slot)
+      if is_spare and tests[at].stage is :waiting and tests[at].slot is none {
+        tests[at].slot = slot
+      }
+    }
+  }
+}
+
+fn suits(sight: Sight, one: ModelTest) -> Bool {
+  sight == if one.temperature == 25 { Sight.warm } else { Sight.cool }
+}
+
+fn listing(tests: [ModelTest], sights: [Sight; 3]) -> List<Shelf> {
+  var seen = List<Shelf>()
+  for slot, sight in sights {
+    own = tests.first_where(one => one.slot == slot).map(one => one.tray.label()) else "stray"
+    match sight {
+      :cool => seen.push(empty_shelf("{slot}"))
+      :warm => seen.push(empty_shelf("{slot}", 25))
+      :own_tray => seen.push(Shelf { ..empty_shelf("{slot}"), tray: own })
+      :stray => seen.push(Shelf { ..empty_shelf("{slot}"), tray: "stray" })
+      :unlisted => {}
+    }
+  }
+
+  seen
+}
+
+test "the shelves are shared out as in a plain model" (steps: List<Step>) {
+  var book = Book.new(), tests = List<ModelTest>()
+  for number, step in steps {
+    match step {
+      :add(is_warm) => {
+        temperature = if is_warm { 25 } else { 20 }
+        book.add("lot{number}", Method { ..method, temperature })
+        tests.push(ModelTest { tray: first_tray("lot{number}"), temperature })
+      }
+      :look(sights) => {
+        seen = listing(tests, sights)
+        book.free_lost_shelves(seen)
+        book.assign_shelves(seen)
+        model_look(edit tests, sights)
+      }
+      :advance(slot, is_retested) => if tests.find_where(one => one.slot == slot) is some(at) {
+        ModelTest { tray, temperature, stage, .. } = tests[at]
+        match stage {
+          :waiting => {
+            book.record_placing(tray, Moment.epoch())
+            tests[at].stage = :growing
+          }
+          :growing => {
+            lowest = if is_retested { 60 } else { 90 }
+            book.record_count(tray, Count { at: Moment.epoch() + 168h, seedlings: [lowest, 90] })
+            tests[at].stage = :counted
+            retest = Tray { ..tray, test_number: tray.test_number + 1 }
+            if is_retested {
+              tests.insert(at + 1, ModelTest { tray: retest, temperature })
+            }
+          }
+          :counted => {
+            book.record_removal("{slot}")
+            tests[at].slot = none
+          }
+        }
+      }
+    }
+
+    for one in tests {
+      expect book.shelf_of(one.tray) == one.slot.map(slot => "{slot}")
+      expect book.is_waiting(one.tray) == (one.stage == :waiting)
+      expect book.has_final_count(one.tray) == (one.stage == :counted)
+    }
+
+    expect book.is_done() == tests.all(one => one.stage is :counted and one.slot is none)
+  }
+}

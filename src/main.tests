@@ -172,6 +172,28 @@ test "a tray goes elsewhere if someone takes its shelf" with scenarios {
   })
 }
 
+test "a tray that's taken out by hand still has its shelf when it's put back" with scenarios {
+  with_tool(() => {
+    Robot.temperatures = Map.of_pairs([("A1", 20)])
+    _ = run_command("add oat rye -t 20 -d 7")
+    running = start_command(run_to_end)
+    wait(25h)
+    placed = Robot.trays.swap_remove("oat/1") else panic("oat has been placed")
+    (temperature, warning) =
+      each((20, ""), (25, "germinate: rye has to wait, since no chamber is at 20 °C\n"))
+
+    Robot.temperatures["A1"] = temperature
+    wait(48h)
+    Robot.temperatures["A1"] = 20
+    wait(24h)
+    expect Robot.ever_placed == ["oat/1"]
+
+    Robot.trays["oat/1"] = placed
+    expect running.wait_for_exit(24h * 14) == 0 and running.stderr() == warning
+    expect run_command("report").stdout.count("accepted") == 2
+  })
+}
+
 test "a count of more seedlings than seeds isn't recorded, and the tray is counted again"
     with scenarios {
   sim.allow_panics(10)
@@ -240,9 +262,18 @@ test "after a kill, a power cut or a bad disk, the next run finishes the work" w
     Robot.temperatures = Map.of_pairs([("A1", 20)])
     Robot.counts["oat/1"] = [70, 90]
     _ = run_command("add oat rye -t 20 -d 7 -r 2")
+    var announced = ""
     simulate(() => {
-      _ = start_command("run --robot robot --every 168h --until-done").wait_for_exit(24h * 1000)
+      running = start_command("run --robot robot --every 168h --until-done")
+      _ = running.wait_for_exit(24h * 1000)
+      announced = running.stdout()
     })
+
+    // A count that was lost would be taken again, so look before the next run.
+    recorded = run_command("report").stdout
+    for verdict in ["retest booked", "accepted"] {
+      expect recorded.count(verdict) >= announced.count(verdict)
+    }
 
     _ = finish_lots()
     expect Robot.ever_placed == ["oat/1", "oat/2", "rye/1"] and Robot.trays.is_empty()
