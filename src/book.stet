@@ -80,6 +80,11 @@ pub spec fn Book.finished_test(self, tray: Tray) -> Finished? {
   (try @lots.get(tray.lot)).finished_test(tray.test_number)
 }
 
+pub spec fn Book.has_latest_count(self, tray: Tray, count: Count) -> Bool {
+  @finished_test(tray)?.final_count == count
+    or @lots.get(tray.lot)?.latest is some(:growing(growing)) and growing.counts.last() == count
+}
+
 // Whether a tray is its lot's first, or else the one before has had a final count, on or after the
 // method's last day, that calls for a retest.
 pub spec fn Book.is_called_for(self, tray: Tray) -> Bool {
@@ -264,6 +269,7 @@ pub fn Book.record_placing(edit self, tray: Tray, placed_at: Moment) {
 pub fn Book.record_count(edit self, tray: Tray, count: Count) {
   require @is_growing(tray)
   claim @lots[tray.lot].has_gained_count(old @lots[tray.lot], count)
+  claim @has_latest_count(tray, count)
   claim @differs_only_in(tray.lot, old self)
 
   edit lot = @lots.get(tray.lot) else panic("a tray's lot is in the book")

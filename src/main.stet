@@ -23,6 +23,8 @@ claim never uses Book.record_count except [rounds.count_due_trays]
 claim never uses Book.record_removal except [rounds.remove_finished_trays]
 claim never uses Book.free_lost_shelves except [rounds.place_waiting_trays]
 claim never uses Book.assign_shelves except [rounds.place_waiting_trays]
+
+// run_robot takes a lock and lets the robot's library have its folder. rounds.run claims the rest.
 claim never uses files except [files.read, io.make_folders, book_file.change, run_robot]
 
 // Schedules germination tests on the lab's robot, and works out each seed lot's viability.

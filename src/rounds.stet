@@ -45,9 +45,11 @@ fn count_due_trays(lab: Path, session: Session, edit warnings: Warnings) {
     last chambers.count(_, counted, _) returned taken and counted == tray and taken == count
   }
 
-  // No count is dropped.
+  // Each count that's taken gets saved, unless the run stops.
   claim if succeeds {
-    after chambers.count(_, tray, _) returned count { Book.record_count(_, tray, count) returned _ }
+    after chambers.count(_, tray, _) returned count {
+      any book_file.change returned saved { saved.has_latest_count(tray, count) }
+    }
   }
 
   now = chambers.now(session) catch Trouble(e) {
@@ -111,8 +113,18 @@ fn place_waiting_trays(lab: Path, session: Session, edit warnings: Warnings) {
     }
   }
 
+  // A tray is sown by its own lot's method.
   claim before chambers.place(_, tray, _, method) {
     last assign_shelves returned book and book.lots.get(tray.lot)?.method == method
+  }
+
+  // Shelves are given and taken away by what the robot has just said.
+  claim before Book.assign_shelves(_, given) {
+    last chambers.shelves returned seen and given == seen
+  }
+
+  claim before Book.free_lost_shelves(_, given) {
+    last chambers.shelves returned seen and given == seen
   }
 
   // A tray's days are counted from when the robot says that it was placed.
@@ -139,6 +151,7 @@ fn place_waiting_trays(lab: Path, session: Session, edit warnings: Warnings) {
 }
 
 fn assign_shelves(lab: Path, seen: [Shelf]) -> Book {
+  // No waiting tray is left with a shelf that has another tray on it.
   claim if succeeds {
     every shelf in seen {
       if shelf.tray is some(label) and result.shelves.get(shelf.name) is some(tray) {
