@@ -11,9 +11,9 @@
 ## Rules that must always hold
 1. Viability is the mean of the replicates' percentages, rounded half up to a whole percent.
 2. A retest is booked exactly when the spread between the highest and lowest replicate exceeds the table's tolerance for that mean and replicate count.
-3. No shelf holds two trays at once.
+3. No shelf holds two trays at once. A tray has one shelf, and once it's placed it keeps that until it has had its final count and been removed.
 4. A retest tray is never placed before its original's final count.
-5. No count is recorded that has more seedlings than seeds, and no final count is taken early.
+5. No count is recorded that has more seedlings than seeds, or another number of replicates than its method, and no final count is taken early.
 6. A crash, of the robot's library or of the tool, loses no lot and no recorded count, and the work carries on.
 
 ## Other rules
@@ -27,5 +27,6 @@
 - A test that's out of tolerance shows its mean, but gives the lot no viability.
 - A call to the robot that fails, crashes or takes over 10 minutes is tried again each round, with no limit, while other trays carry on. Its warning is logged when the problem begins. But while a call is still hanging, the robot is given no other.
 - A shelf that's kept for a tray goes on being kept if the robot stops listing it. If another tray or temperature turns up there before the tray is placed, the tray gets a new shelf.
+- A tray that's been placed keeps its shelf even if the robot sees that as empty, so one that's taken out by hand can be put back.
 - A shelf that the robot lists more than once counts as empty only if it's empty each time.
 - `run` stops if the session can't be opened at the start, or the records can't be read or saved. Only one `run` can use a lab at a time.

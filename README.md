@@ -25,19 +25,38 @@ The report is:
 In a lab, leave `run --robot DIR` running, and use `add` and `report` beside it. It can be stopped and started at any time. The records are in lab/book.json, or the folder that `--lab` names. The exit code is 2 for a wrong command line, and 1 for a command that's refused or fails. The top of robot/labrobot.py lists the stand-in's settings.
 
 ## What's proved
+**Results**
 - Viability is the mean of the replicates, rounded half up.
-- A lot gets a retest exactly when a final count's spread exceeds the tolerance for its mean and number of replicates. A spread of 4 or less never gets one, and a spread over 20 always does.
-- A count is final exactly when it's dated on or after the method's last day.
-- A tray is only given a shelf that the robot reported as empty and at the method's temperature, and that isn't being kept for another tray. The robot is only told to place it on the shelf that it was given.
+- A lot gets a retest exactly when a final count's spread exceeds the tolerance for its mean and number of replicates. A spread of 4 or less never gets one, nor does a mean of 0% or 100%, and a spread over 20 always does.
+- A count is final exactly when it's dated on or after the method's last day. Every recorded count has its method's number of replicates.
+- A tray's next count falls due on the earliest of its days that hasn't had one.
+
+**Shelves**
+- A shelf is kept for one tray at most, and a tray has one shelf at most.
+- A tray is only given a shelf that the robot has just listed as empty and at the method's temperature, and that isn't being kept for another. When shelves are given out, no waiting tray is passed over while there's such a shelf.
+- The robot is only told to place a tray on the shelf that's been saved for it, and never if its latest list had another tray there.
+- Once a tray is recorded as placed, it keeps its shelf until it has had its final count and the robot has said that it's out. Before that, it only loses the shelf if the robot lists another tray there, or lists it as empty at another temperature.
+
+**Retests**
+- The robot isn't told to place a retest until the saved records have its original's final count, dated on or after the last day and out of tolerance.
+- It isn't told to place a tray that's recorded as placed, or to remove one that has no final count.
+
+**Records**
+- Each count that's accepted from the robot is saved for the tray that was counted, with its date and numbers unchanged, unless the run stops first. A placing is recorded with the robot's date. Neither changes another lot or any shelf.
+- No command saves a book that has lost or altered a lot's method, a date or a count that the file had.
+
+### Where the proofs stop
+- They're about what the tool asks of the robot and what it saves. Nothing is proved about the Python code, and the robot's clock, list and answers are taken at their word. So it's up to the robot to refuse a shelf that someone has filled since its list, or that it no longer lists.
+- They speak of the book as a round last read or saved it. That no other `run` changes it meanwhile, and that the disk keeps it, is only tested.
+- They don't say that the rounds get a test done, since a tool that never called the robot would break none of them. That's only tested.
 
 ## What's checked at run time
 - The robot has to return one count for each replicate, from 0 to the number of seeds. Otherwise nothing is recorded, and the tray is counted again.
-- The rule about retests is checked again whenever the records are read.
+- Whenever book.json is read, it's refused as damaged unless the retests follow the tolerances, each count has its method's replicates, no final count is early, each kept shelf is for a test that's been booked, no tray has two shelves and each growing tray has one.
+- As each step is saved, its tray has to be at the right stage in the latest book, or the run stops.
 
 ## What's only tested
-- The numbers in the tolerance tables, against the formula that they come from.
-- That shelves are freed at the right times, so that none ever holds two trays, and that a retest isn't placed before its original's final count. These are tested against a robot that crashes and hangs, and through kills and power cuts.
-- That the session carries on after the Python process really dies.
-- When counts fall due, passing the robot's counts and dates on to the records, the order of lots, saving, commands that run at once, and the report.
-
-Nothing is proved about the Python code, and the robot's clock is taken at its word.
+- The numbers in the tolerance tables, against the formula that they come from, and that the means 0%, 1% and 100% use the last row.
+- That every lot gets its result, and that the robot's own shelves never hold two trays. These are tested against a robot that crashes and hangs, and through kills, power cuts and a failing disk.
+- That the session carries on after the Python process really dies, and that the robot gets no second call while one hangs. The second is tested on src/robot.py alone, without the ten-minute wait.
+- That a round counts the trays that are due, the order of lots, that no two trays share a label, commands that run at once, and the report, including the viability that it prints.

@@ -145,6 +145,7 @@ fn place_waiting_trays(lab: Path, session: Session, edit warnings: Warnings) {
       continue
     }
 
+    // allow(slow-guard): looking for the tray's shelf costs far less than saving the book
     _ = book_file.change(lab, (edit latest) => latest.record_placing(tray, placed_at))
     announce(placed_at, "placed {tray.label()} on {shelf}")
   }
