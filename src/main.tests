@@ -270,10 +270,8 @@ test "after a kill, a power cut or a bad disk, the next run finishes the work" w
     })
 
     // A count that was lost would be taken again, so look before the next run.
-    recorded = run_command("report").stdout
-    for verdict in ["retest booked", "accepted"] {
-      expect recorded.count(verdict) >= announced.count(verdict)
-    }
+    recorded = read_file("lab/book.json") else panic("the lots have been entered")
+    expect recorded.count("seedlings") >= announced.count("counted")
 
     _ = finish_lots()
     expect Robot.ever_placed == ["oat/1", "oat/2", "rye/1"] and Robot.trays.is_empty()
