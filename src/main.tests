@@ -146,6 +146,22 @@ test "lots can be entered while the robot runs, but it can't be run twice" with 
   })
 }
 
+test "a run gets a session exactly when no other has its lab or its robot" with scenarios {
+  with_tool(() => {
+    _ = start_command("run --robot robot")
+    wait(1m)
+    (lab, is_same_lab) = each(("lab", true), ("./lab/", true), ("other", false), ("robot", false))
+    (robot, is_same_robot) =
+      each(("robot", true), ("./robot/", true), ("lab/../robot", true), ("spare", false))
+
+    second = run_command("--lab {lab} run --robot {robot} --until-done")
+    is_refused = is_same_lab or is_same_robot
+    expect Robot.open.calls.size == if is_refused { 1 } else { 2 }
+    expect second.exit_code == if is_refused { 1 } else { 0 }
+    expect second.stderr.contains("the robot is already being run") == is_refused
+  })
+}
+
 test "a lot with no chamber is mentioned once, and holds nobody up" with scenarios {
   with_tool(() => {
     _ = run_command("add rice -t 30 -d 7")
