@@ -29,4 +29,4 @@
 - A shelf that's kept for a tray goes on being kept if the robot stops listing it. If another tray or temperature turns up there before the tray is placed, the tray gets a new shelf.
 - A tray that's been placed keeps its shelf even if the robot sees that as empty, so one that's taken out by hand can be put back.
 - A shelf that the robot lists more than once counts as empty only if it's empty each time.
-- `run` stops if the session can't be opened at the start, or the records can't be read or saved. Only one `run` can use a lab at a time.
+- `run` stops if the session can't be opened at the start, or the records can't be read or saved. Only one `run` at a time can use a lab's folder, or a robot's.

@@ -24,7 +24,8 @@ claim never uses Book.record_removal except [rounds.remove_finished_trays]
 claim never uses Book.free_lost_shelves except [rounds.place_waiting_trays]
 claim never uses Book.assign_shelves except [rounds.place_waiting_trays]
 
-// run_robot takes a lock and lets the robot's library have its folder. rounds.run claims the rest.
+// run_robot takes its locks and lets the robot's library have its folder. rounds.run claims the
+// rest.
 claim never uses files except [files.read, io.make_folders, book_file.change, run_robot]
 
 // Schedules germination tests on the lab's robot, and works out each seed lot's viability.
@@ -76,10 +77,16 @@ fn add_lots(lab: Path, names: LotNames, options: MethodOptions) {
   }
 }
 
+// A run has both its lab and its robot to itself, since it acts on what it last saw of each.
 fn run_robot(lab: Path, robot_folder: Path, pause: Duration, until_done: Bool) {
   io.make_folders(lab)
-  _lock = io.lock("{lab}/run.lock", 0s) catch io.Error { reason: :busy, .. } {
+  _lab_lock = io.lock("{lab}/run.lock", 0s) catch io.Error { reason: :busy, .. } {
     fail error.other("the robot is already being run for this lab")
+  }
+
+  io.make_folders(robot_folder)
+  _robot_lock = io.lock("{robot_folder}/", 0s) catch io.Error { reason: :busy, .. } {
+    fail error.other("the robot is already being run for another lab")
   }
 
   session = reopen.after_crash(() => Session.open(grants.writable(robot_folder))) catch e {
