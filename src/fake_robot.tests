@@ -35,6 +35,10 @@ pub FakeRobot is Robot {
       return :ok(placed.at)
     }
 
+    if not @temperatures.has(shelf) {
+      return :failed(glue.LibraryError { message: "no such shelf" })
+    }
+
     expect @tray_on(shelf) is none     // No shelf holds two trays.
     expect not @ever_placed.has(tray)  // No test is run twice.
     at = Clock.now()

@@ -188,6 +188,18 @@ test "a tray goes elsewhere if someone takes its shelf" with scenarios {
   })
 }
 
+test "a tray goes elsewhere if its shelf is retired before it's placed" with scenarios {
+  with_tool(() => {
+    _ = run_command("add oat -t 20 -d 7")
+    Robot.place.answer_next(:timed_out)
+    running = start_command(run_to_end)
+    wait(1h)
+    _ = Robot.temperatures.swap_remove("A1")
+    wait(24h * 8)
+    expect running.stdout().contains("placed oat/1 on A2") and running.exit_code() == 0
+  })
+}
+
 test "a tray that's taken out by hand still has its shelf when it's put back" with scenarios {
   with_tool(() => {
     Robot.temperatures = Map.of_pairs([("A1", 20)])
