@@ -5,11 +5,15 @@ import ./robot { Photograph, Robot, Session }
 
 pub data Placed { shelf: Text, at: Moment }
 
+// A stuck arm places nothing, and a silent one places the tray. Neither gives an answer.
+pub type Arm = working | stuck | silent
+
 pub shared type FakeRobot {
   pub temperatures: Map<Text, Int> = Map.of_pairs([("A1", 20), ("A2", 20), ("B1", 25)]),
   pub trays: Map<Text, Placed> = Map(),
   pub counts: Map<Text, List<Int>> = Map(),  // Any other tray has 90 in each replicate.
   pub ever_placed: List<Text> = [],
+  pub arm: Arm = :working,
 }
 
 pub FakeRobot is Robot {
@@ -41,10 +45,11 @@ pub FakeRobot is Robot {
 
     expect @tray_on(shelf) is none     // No shelf holds two trays.
     expect not @ever_placed.has(tray)  // No test is run twice.
+    if @arm is :stuck { return :timed_out }
     at = Clock.now()
     @trays[tray] = Placed { shelf, at }
     @ever_placed.push(tray)
-    :ok(at)
+    if @arm is :silent { :timed_out } else { :ok(at) }
   }
 
   fn count(self, _session: Session, tray: Str, replicates: Int, _seeds: Int) -> Robot.count {

@@ -4,7 +4,7 @@ import server/scenarios {
   CommandResult, HostProcess, check_all_or_nothing, check_concurrent, read_file, run_command,
   start_command, wait, write_file,
 }
-import ./fake_robot { FakeRobot, Placed, Unreliable }
+import ./fake_robot { Arm, FakeRobot, Placed, Unreliable }
 import ./robot { Robot }
 import ./viability
 
@@ -282,6 +282,43 @@ test "however the library crashes or hangs, each lot gets the right result" (sam
 
   expect Robot.trays.is_empty() and Robot.open.calls.size == 1
   check_retests_follow_final_counts()
+}
+
+// Which of three shelves the robot lists on one day, and how its placings go.
+data LabDay { is_listed: [Bool; 3], arm: Arm }
+type LabDays = List<LabDay> where it.size <= 12
+type Slot = Int where 0 <= it <= 2
+
+fn begin_day(day: LabDay) {
+  Robot.arm = day.arm
+  Robot.temperatures.clear()
+  for slot in 0..3 {
+    if day.is_listed[slot] { Robot.temperatures["A{slot}"] = 20 }
+  }
+}
+
+// The fake fails this test if a tray that it already has is sent to another shelf.
+test "however shelves come and go, one that stays is enough for every lot" (
+  days: LabDays,
+  staying: Slot,
+) with scenarios {
+  with_tool(() => {
+    Robot.temperatures.clear()
+    Robot.counts["oat/1"] = [70, 90]
+    _ = run_command("add oat rye pea -t 20 -d 1 -r 2")
+    running = start_command("run --robot robot --every 24h --until-done")
+    wait(1h)
+    for day in days {
+      begin_day(day)
+      wait(24h)
+    }
+
+    begin_day(LabDay { is_listed: [staying == 0, staying == 1, staying == 2], arm: :working })
+    expect running.wait_for_exit(24h * 10) == 0
+    expect run_command("report").stdout.count("accepted") == 3
+    expect Robot.ever_placed.sorted() == ["oat/1", "oat/2", "pea/1", "rye/1"]
+    expect Robot.trays.is_empty()
+  })
 }
 
 test "after a kill, a power cut or a bad disk, the next run finishes the work" with scenarios {
