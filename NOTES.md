@@ -1,7 +1,7 @@
 # Notes
 
 ## Open questions
-1. **Which robot library?** SPEC.md names none. robot/labrobot.py stands in for it, and makes its counts up. The real one has to be put behind src/robot.py, and has to know the time and which tray is on each shelf, even after a crash.
+1. **Which robot library?** SPEC.md names none. robot/labrobot.py stands in for it, and makes its counts up. The real one has to be put behind src/robot.py, and has to know the time and which tray is on each shelf, even after a crash or in a chamber that's out of use.
 2. **Which tolerance tables?** SPEC.md gives none. Those in src/viability.stet are for 2, 3 and 4 replicates of 100 seeds, and were worked out by Miles's formula for a two-way test at 2.5%, on which ISTA's are based. No published copy was at hand, and rounding may move a row's edge by one, so check them against the lab's rules before use. Other numbers of replicates are refused.
 3. **What's the tolerance for a mean of 1%?** The tables' last row is for 99% and 2%, and it's also used for 0%, 1% and 100%. That only matters at 1%, where the formula allows less: 2 for three replicates in place of 4, and 3 for four in place of 5. So `0 0 0 5` is accepted, and the formula would retest it.
 4. **Does a retest replace its original?** Here it does: it's judged alone, and a lot's viability is that of its first test within tolerance. ISTA's rules would compare the two tests and average them.
@@ -26,7 +26,7 @@
 - If count days are missed, one count is taken for them all. A final count that's a day or more late still stands, and the report marks it.
 - A test that's out of tolerance shows its mean, but gives the lot no viability.
 - A call to the robot that fails, crashes or takes over 10 minutes is tried again each round, with no limit, while other trays carry on. Its warning is logged when the problem begins. But while a call is still hanging, the robot is given no other.
-- A shelf that's kept for a tray goes on being kept if the robot stops listing it. If another tray or temperature turns up there before the tray is placed, the tray gets a new shelf.
+- A tray that hasn't been placed gets a new shelf if another tray or temperature turns up on its own, or the robot stops listing that. It keeps an unlisted shelf only if the robot says that it has the tray, as after a placing that gave no answer.
 - A tray that's been placed keeps its shelf even if the robot sees that as empty, so one that's taken out by hand can be put back.
 - A shelf that the robot lists more than once counts as empty only if it's empty each time.
 - `run` stops if the session can't be opened at the start, or the records can't be read or saved. Only one `run` at a time can use a lab's folder, or a robot's.

@@ -70,6 +70,10 @@ class Connection:
         holders = {found["shelf"]: tray for tray, found in self._trays.items()}
         return [(name, degrees, holders.get(name)) for name, degrees in self._temperatures.items()]
 
+    def held_trays(self):
+        """Returns every tray that's in a chamber, even one that's no longer in setup.json."""
+        return list(self._trays)
+
     def place(self, tray, shelf, replicates, seeds):
         """Returns when the tray was put on the shelf, which it may be on already."""
         if tray not in self._trays:

@@ -200,27 +200,36 @@ spec fn Book.is_passed_over(self, name: Str, lot: Lot, seen: [Shelf]) -> Bool {
     }
 }
 
-// Frees each shelf that has stopped suiting the tray that it's kept for, before that tray got
-// there.
-pub fn Book.free_lost_shelves(edit self, seen: [Shelf]) {
+// Frees each shelf that has stopped suiting the tray that it's kept for, or has gone, before that
+// tray got there. `held` has the label of each tray that the robot has, even on an unlisted shelf.
+pub fn Book.free_lost_shelves(edit self, seen: [Shelf], held: [Text]) {
   claim identical(@lots, old @lots)
   claim every name, tray in @shelves { (old @shelves).get(name) == tray }
-
-  // A tray that has been placed keeps its shelf, whatever the robot sees.
   claim every name, tray in old @shelves {
-    @shelves.has(name) == (@was_placed(tray) or @is_still_suited(name, tray, seen))
+    @shelves.has(name) == @keeps_shelf(name, tray, seen, held)
   }
 
-  for done, shelf in seen {
+  kept = @shelves
+  for name, tray in kept {
     invariant identical(@lots, old @lots)
-    invariant every name, tray in @shelves { (old @shelves).get(name) == tray }
-    invariant every name, tray in old @shelves {
-      @shelves.has(name) == (@was_placed(tray) or @is_still_suited(name, tray, seen[..done]))
+    invariant every other, kept_for in @shelves { (old @shelves).get(other) == kept_for }
+    invariant every other, kept_for in old @shelves {
+      @shelves.has(other) == (_rest.has(other) or @keeps_shelf(other, kept_for, seen, held))
     }
 
-    tray = @shelves.get(shelf.name) else continue
-    if @has_lost_shelf(tray, shelf) { @free(shelf.name) }
+    if not @is_waiting(tray) { continue }
+    listings = seen.filter(shelf => shelf.name == name)
+    is_gone = listings.is_empty() and not held.has(tray.label())
+    if is_gone or listings.any(shelf => @has_lost_shelf(tray, shelf)) { @free(name) }
   }
+}
+
+// A tray that has been placed keeps its shelf, whatever the robot sees. And one that the robot has
+// may be on a shelf that it no longer lists, from a placing that gave no answer.
+spec fn Book.keeps_shelf(self, name: Str, tray: Tray, seen: [Shelf], held: [Text]) -> Bool {
+  @was_placed(tray)
+    or @is_still_suited(name, tray, seen)
+      and (held.has(tray.label()) or any shelf in seen { shelf.name == name })
 }
 
 // A shelf that has the tray on it suits it, since the robot may have placed it and given no answer.
@@ -233,7 +242,7 @@ spec fn Book.is_still_suited(self, name: Str, tray: Tray, seen: [Shelf]) -> Bool
 }
 
 fn Book.has_lost_shelf(self, tray: Tray, shelf: Shelf) -> Bool {
-  @is_waiting(tray) and match shelf.tray {
+  match shelf.tray {
     some(label) => label != tray.label()
     none => shelf.temperature != @lot_of(tray).method.temperature
   }

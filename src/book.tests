@@ -82,16 +82,15 @@ test "a tray that has been placed keeps its shelf, whatever the robot sees" {
     book.record_count(first_tray("oat"), final_count)
   }
 
-  book.free_lost_shelves([
-    Shelf { name: "A1", temperature: each(20, 25), tray: each(none, "stray") },
-  ])
+  shelf = Shelf { name: each("A1", "A2"), temperature: each(20, 25), tray: each(none, "stray") }
+  book.free_lost_shelves([shelf], held: [])
   expect book.layout() == "A1=oat/1"
 }
 
-test "a waiting tray keeps a shelf that suits it, or that the robot stops listing" {
-  var book = book_of(["oat", "rye", "pea"])
-  book.assign_shelves([empty_shelf("A1"), empty_shelf("A2"), empty_shelf("A3")])
-  book.free_lost_shelves([empty_shelf("A2"), empty_shelf("A3", 25)])
+test "a waiting tray keeps a shelf that suits it, or an unlisted one that it may be on" {
+  var book = book_of(["oat", "rye", "pea", "bean"])
+  book.assign_shelves(["A1", "A2", "A3", "A4"].map(name => empty_shelf(name)))
+  book.free_lost_shelves([empty_shelf("A2"), empty_shelf("A3", 25)], held: ["oat/1"])
   expect book.layout() == "A1=oat/1 A2=rye/1"
 }
 
@@ -107,7 +106,7 @@ test "no two trays have the same label" {
 
 // With few shelves, generated steps often meet on the same one.
 type Slot = Int where 0 <= it <= 2
-type Sight = cool | warm | own_tray | stray | unlisted
+type Sight = cool | warm | own_tray | stray | unlisted | unlisted_with_own_tray
 
 type Step =
   | add(is_warm: Bool)
@@ -121,7 +120,9 @@ data ModelTest { tray: Tray, temperature: Int, stage: Stage = :waiting, slot: Sl
 fn model_look(edit tests: List<ModelTest>, sights: [Sight; 3]) {
   for edit one in tests {
     if one.stage is :waiting and one.slot is some(slot) {
-      if sights[slot] is :stray | :cool | :warm and not suits(sights[slot], one) { one.slot = none }
+      if sights[slot] is :stray | :cool | :warm | :unlisted and not suits(sights[slot], one) {
+        one.slot = none
+      }
     }
   }
 
@@ -148,11 +149,17 @@ fn listing(tests: [ModelTest], sights: [Sight; 3]) -> List<Shelf> {
       :warm => seen.push(empty_shelf("{slot}", 25))
       :own_tray => seen.push(Shelf { ..empty_shelf("{slot}"), tray: own })
       :stray => seen.push(Shelf { ..empty_shelf("{slot}"), tray: "stray" })
-      :unlisted => {}
+      :unlisted | :unlisted_with_own_tray => {}
     }
   }
 
   seen
+}
+
+fn held_trays(tests: [ModelTest], sights: [Sight; 3]) -> List<Text> {
+  tests
+    .filter(one => one.slot is some(slot) and sights[slot] is :own_tray | :unlisted_with_own_tray)
+    .map(one => one.tray.label())
 }
 
 test "the shelves are shared out as in a plain model" (steps: List<Step>) {
@@ -166,7 +173,7 @@ test "the shelves are shared out as in a plain model" (steps: List<Step>) {
       }
       :look(sights) => {
         seen = listing(tests, sights)
-        book.free_lost_shelves(seen)
+        book.free_lost_shelves(seen, held_trays(tests, sights))
         book.assign_shelves(seen)
         model_look(edit tests, sights)
       }

@@ -30,6 +30,18 @@ pub fn shelves(session: Session) -> List<Shelf> {
   }
 }
 
+pub fn held_trays(session: Session) -> List<Text> {
+  claim if succeeds {
+    any Robot.held_trays(_) returned :ok(held) { held == result }
+  }
+
+  match contained(() => session.held_trays()) {
+    :ok(held) => held
+    :failed(e) => fail refused(e)
+    :timed_out | :canceled | :malformed => fail no_answer()
+  }
+}
+
 pub fn place(session: Session, tray: Tray, shelf: Str, method: Method) -> Moment {
   claim before Robot.place(_, label, to, replicates, seeds) {
     label == tray.label() and to == shelf and replicates == method.replicates and seeds == 100

@@ -26,6 +26,8 @@ pub FakeRobot is Robot {
     :ok(@temperatures.map((name, temperature) => Shelf { name, temperature, tray: @tray_on(name) }))
   }
 
+  fn held_trays(self, _session: Session) -> Robot.held_trays { :ok(@trays.keys()) }
+
   fn place(
     edit self,
     _session: Session,
@@ -87,6 +89,10 @@ pub Unreliable is Robot {
 
   fn shelves(self, session: Session) -> Robot.shelves {
     spoil(Robot.shelves.timed_out, () => session.shelves())
+  }
+
+  fn held_trays(self, session: Session) -> Robot.held_trays {
+    spoil(Robot.held_trays.timed_out, () => session.held_trays())
   }
 
   fn place(

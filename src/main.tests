@@ -350,6 +350,7 @@ test "each call that the robot refuses is logged, and tried again" with scenario
     jammed = glue.LibraryError { message: "jammed" }
     Robot.now.answer_next(:failed(jammed))
     Robot.shelves.answer_next(:failed(jammed))
+    Robot.held_trays.answer_next(:failed(jammed))
     Robot.place.answer_next(:failed(jammed))
     Robot.count.answer_next(:failed(jammed))
     Robot.remove.answer_next(:failed(jammed))
@@ -357,6 +358,7 @@ test "each call that the robot refuses is logged, and tried again" with scenario
     expect finish_lots().stderr().lines() == [
       "germinate: couldn't read the robot's clock: jammed",
       "germinate: couldn't list the shelves: jammed",
+      "germinate: couldn't list the trays: jammed",
       "germinate: couldn't place oat/1 on A1: jammed",
       "germinate: couldn't count oat/1: jammed",
       "germinate: couldn't remove oat/1 from A1: jammed",

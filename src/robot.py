@@ -34,6 +34,10 @@ class Session:
         with self._robot() as robot:
             return [Shelf(name, temperature, tray) for name, temperature, tray in robot.shelves()]
 
+    def held_trays(self):
+        with self._robot() as robot:
+            return robot.held_trays()
+
     def place(self, tray, shelf, replicates, seeds):
         with self._robot() as robot:
             return robot.place(tray, shelf, replicates, seeds)

@@ -20,6 +20,9 @@ pub port Robot {
 
   Session.shelves(self) readonly within time_limit -> ok(List<Shelf>) | failed(glue.LibraryError)
 
+  // The label of every tray that's in a chamber, even on a shelf that's no longer listed.
+  Session.held_trays(self) readonly within time_limit -> ok(List<Text>) | failed(glue.LibraryError)
+
   // Returns when the tray was first put there.
   Session.place(self, tray: Str, shelf: Str, replicates: Int, seeds: Int) within time_limit
     -> ok(Moment) | failed(glue.LibraryError)

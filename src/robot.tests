@@ -13,6 +13,7 @@ test "a tray is placed, counted and removed, and each move can be repeated" {
   expect session.place("oat/1", "A2", 2, 100) == :ok(start)
   expect session.shelves() is :ok(shelves)
     and shelves.map(shelf => shelf.tray else "") == ["", "oat/1"]
+  expect session.held_trays() == :ok(["oat/1"])
 
   for _ in 0..2 {
     expect session.count("oat/1", 2, 100)

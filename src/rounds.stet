@@ -113,6 +113,13 @@ fn place_waiting_trays(lab: Path, session: Session, edit warnings: Warnings) {
     }
   }
 
+  // That list had the shelf, unless the robot already has the tray and is only being asked again.
+  claim before chambers.place(_, tray, name, _) {
+    last chambers.shelves returned seen
+      and last chambers.held_trays returned held
+      and (held.has(tray.label()) or any shelf in seen { shelf.name == name })
+  }
+
   // A tray is sown by its own lot's method.
   claim before chambers.place(_, tray, _, method) {
     last assign_shelves returned book and book.lots.get(tray.lot)?.method == method
@@ -123,8 +130,11 @@ fn place_waiting_trays(lab: Path, session: Session, edit warnings: Warnings) {
     last chambers.shelves returned seen and given == seen
   }
 
-  claim before Book.free_lost_shelves(_, given) {
-    last chambers.shelves returned seen and given == seen
+  claim before Book.free_lost_shelves(_, given, labels) {
+    last chambers.shelves returned seen
+      and last chambers.held_trays returned held
+      and given == seen
+      and labels == held
   }
 
   // A tray's days are counted from when the robot says that it was placed.
@@ -136,9 +146,15 @@ fn place_waiting_trays(lab: Path, session: Session, edit warnings: Warnings) {
     return warnings.add("couldn't list the shelves: {e.reason}")
   }
 
-  book = assign_shelves(lab, seen)
+  held = chambers.held_trays(session) catch Trouble(e) {
+    return warnings.add("couldn't list the trays: {e.reason}")
+  }
+
+  book = assign_shelves(lab, seen, held)
   warn_of_missing_chambers(book, seen, edit warnings)
   for shelf, tray in book.shelves {
+    invariant last assign_shelves returned saved and identical(saved, book)
+
     if not book.is_waiting(tray) { continue }
     placed_at = chambers.place(session, tray, shelf, book.lot_of(tray).method) catch Trouble(e) {
       warnings.add("couldn't place {tray.label()} on {shelf}: {e.reason}")
@@ -151,7 +167,7 @@ fn place_waiting_trays(lab: Path, session: Session, edit warnings: Warnings) {
   }
 }
 
-fn assign_shelves(lab: Path, seen: [Shelf]) -> Book {
+fn assign_shelves(lab: Path, seen: [Shelf], held: [Text]) -> Book {
   // No waiting tray is left with a shelf that has another tray on it.
   claim if succeeds {
     every shelf in seen {
@@ -161,8 +177,15 @@ fn assign_shelves(lab: Path, seen: [Shelf]) -> Book {
     }
   }
 
+  // Nor is one left waiting for a shelf that has gone.
+  claim if succeeds {
+    every name, tray in result.shelves {
+      result.was_placed(tray) or held.has(tray.label()) or any shelf in seen { shelf.name == name }
+    }
+  }
+
   book_file.change(lab, (edit book) => {
-    book.free_lost_shelves(seen)
+    book.free_lost_shelves(seen, held)
     book.assign_shelves(seen)
   })
 }

@@ -19,6 +19,7 @@ PATIENCE = 30  # Seconds. Only a failing test waits this long.
 CALLS = {
     "now": (),
     "shelves": (),
+    "held_trays": (),
     "place": ("oat/1", "A1", 2, 100),
     "count": ("oat/1", 2, 100),
     "remove": ("oat/1",),
@@ -50,6 +51,9 @@ class Connection:
         return self._answer(0)
 
     def shelves(self):
+        return self._answer([])
+
+    def held_trays(self):
         return self._answer([])
 
     def place(self, _tray, _shelf, _replicates, _seeds):
