@@ -17,6 +17,8 @@ DEFAULT_SETUP = {
     "counts": {},  # {"oat/1": [90, 92, 88, 91]}
     # The moves to crash after, before it has answered. The first is number 1.
     "crash_after": [],
+    # The calls to crash at the start of. Connecting is a call too, so it's number 1.
+    "crash_at_call": [],
 }
 
 
@@ -58,8 +60,10 @@ class Connection:
             for name, chamber in self._setup["chambers"].items()
             for number in range(1, chamber["shelves"] + 1)
         }
+        self._called()
 
     def now(self):
+        self._called()
         if self._setup["clock"]:
             self._state["steps"] += 1
             self._save()
@@ -67,15 +71,18 @@ class Connection:
 
     def shelves(self):
         """Returns each shelf's name, its temperature, and its tray or None."""
+        self._called()
         holders = {found["shelf"]: tray for tray, found in self._trays.items()}
         return [(name, degrees, holders.get(name)) for name, degrees in self._temperatures.items()]
 
     def held_trays(self):
         """Returns every tray that's in a chamber, even one that's no longer in setup.json."""
+        self._called()
         return list(self._trays)
 
     def place(self, tray, shelf, replicates, seeds):
         """Returns when the tray was put on the shelf, which it may be on already."""
+        self._called()
         if tray not in self._trays:
             if shelf not in self._temperatures:
                 raise RobotError(f"there's no shelf {shelf}")
@@ -92,6 +99,7 @@ class Connection:
 
     def photograph(self, tray):
         """Returns the time, and the number of seedlings in each replicate."""
+        self._called()
         if tray not in self._trays:
             raise RobotError(f"{tray} isn't in any chamber")
         found, now = self._trays[tray], self._time()
@@ -102,6 +110,7 @@ class Connection:
 
     def remove(self, tray):
         """Takes the tray out, if it's still there."""
+        self._called()
         if found := self._trays.pop(tray, None):
             self._moved("remove", tray, found["shelf"])
 
@@ -111,6 +120,13 @@ class Connection:
             return datetime.now(timezone.utc)
         hours = clock["step_hours"] * max(self._state["steps"] - 1, 0)
         return datetime.fromisoformat(clock["start"]) + timedelta(hours=hours)
+
+    def _called(self):
+        if self._setup["crash_at_call"]:
+            self._state["calls"] = self._state.get("calls", 0) + 1
+            self._save()
+            if self._state["calls"] in self._setup["crash_at_call"]:
+                os._exit(70)
 
     def _moved(self, action, tray, shelf):
         self._state["moves"] += 1

@@ -43,3 +43,10 @@ code=0
 "$PROGRAM" run --robot robot --until-done 2> err || code=$?
 test "$code" = 1
 grep "couldn't open a session" err > /dev/null
+
+# So is a crash while it's being opened.
+echo '{"crash_at_call": [1]}' > robot/setup.json
+code=0
+"$PROGRAM" run --robot robot --until-done 2> err || code=$?
+test "$code" = 1
+grep "couldn't open a session to the chambers: .*the robot's library crashed" err > /dev/null
