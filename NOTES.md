@@ -29,4 +29,4 @@
 - A tray that hasn't been placed gets a new shelf if another tray or temperature turns up on its own, or the robot stops listing that. It keeps an unlisted shelf only if the robot says that it has the tray, as after a placing that gave no answer.
 - A tray that's been placed keeps its shelf even if the robot sees that as empty, so one that's taken out by hand can be put back.
 - A shelf that the robot lists more than once counts as empty only if it's empty each time.
-- `run` stops if the session can't be opened at the start, or the records can't be read or saved. Only one `run` at a time can use a lab's folder, or a robot's.
+- `run` stops if the robot fails, crashes or takes over 10 minutes as it first connects, or if the records can't be read or saved. Only one `run` at a time can use a lab's folder, or a robot's.

@@ -10,6 +10,14 @@ import ./viability { Percent, seeds_per_replicate }
 // The robot may have done what was asked even so.
 pub data Trouble { reason: Text }
 
+pub fn connect(session: Session) {
+  match contained(() => session.connect()) {
+    :ok => {}
+    :failed(e) => fail refused(e)
+    :timed_out | :canceled | :malformed => fail no_answer()
+  }
+}
+
 pub fn now(session: Session) -> Moment {
   match contained(() => session.now()) {
     :ok(moment) => moment

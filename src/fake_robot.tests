@@ -20,6 +20,8 @@ pub FakeRobot is Robot {
   // Only the Python side can make a Session.
   forward open
 
+  fn connect(self, _session: Session) -> Robot.connect { :ok }
+
   fn now(self, _session: Session) -> Robot.now { :ok(Clock.now()) }
 
   fn shelves(self, _session: Session) -> Robot.shelves {
@@ -83,7 +85,8 @@ fn FakeRobot.tray_on(self, shelf: Str) -> Text? {
 pub data Unreliable {}
 
 pub Unreliable is Robot {
-  forward open
+  // A run that can't connect at the start stops.
+  forward open, connect
 
   fn now(self, session: Session) -> Robot.now { spoil(Robot.now.timed_out, () => session.now()) }
 

@@ -5,7 +5,7 @@ import io
 import reopen
 import ./book { Book, LotExists, LotName }
 import ./book_file
-import ./chambers
+import ./chambers { Trouble }
 import ./lot { CountDays, Method }
 import ./report
 import ./robot { Robot, Session }
@@ -89,8 +89,9 @@ fn run_robot(lab: Path, robot_folder: Path, pause: Duration, until_done: Bool) {
     fail error.other("the robot is already being run for another lab")
   }
 
-  session = reopen.after_crash(() => Session.open(grants.writable(robot_folder))) catch e {
-    fail error.other("couldn't open a session to the chambers: {e}")
+  session = reopen.after_crash(() => Session.open(grants.writable(robot_folder)))
+  chambers.connect(session) catch Trouble(e) {
+    fail error.other("couldn't open a session to the chambers: {e.reason}")
   }
 
   rounds.run(lab, session, pause, until_done)

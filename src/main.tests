@@ -345,6 +345,20 @@ test "after a kill, a power cut or a bad disk, the next run finishes the work" w
   })
 }
 
+test "a run stops if the robot refuses to connect, or hangs" with scenarios {
+  with_tool(() => {
+    (answer, reason): (Robot.connect, Str) = each(
+      (:failed(glue.LibraryError { message: "offline" }), "offline"),
+      (:timed_out, "no usable answer in time"),
+    )
+
+    Robot.connect.answer_next(answer)
+    result = run_command(run_to_end)
+    expect result.exit_code == 1
+    expect result.stderr.contains("couldn't open a session") and result.stderr.contains(reason)
+  })
+}
+
 test "each call that the robot refuses is logged, and tried again" with scenarios {
   with_tool(() => {
     jammed = glue.LibraryError { message: "jammed" }

@@ -7,13 +7,14 @@ from stet import Photograph, Shelf
 
 
 class Session:
-    def __init__(self, connection):
-        self._connection = connection
+    def __init__(self, folder):
+        self._folder = folder
+        self._connection = None
         self._lock = threading.Lock()
 
     @staticmethod
     def open(folder):
-        return Session(labrobot.connect(folder))
+        return Session(folder)
 
     @contextmanager
     def _robot(self):
@@ -22,9 +23,15 @@ class Session:
         if not self._lock.acquire(blocking=False):
             raise RuntimeError("the robot is still busy with an earlier call")
         try:
+            if self._connection is None:
+                self._connection = labrobot.connect(self._folder)
             yield self._connection
         finally:
             self._lock.release()
+
+    def connect(self):
+        with self._robot():
+            pass
 
     def now(self):
         with self._robot() as robot:

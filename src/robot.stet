@@ -13,7 +13,11 @@ pub foreign type Session
 
 // A call may take effect and still give no answer, so each of these is safe to repeat.
 pub port Robot {
-  Session.open(folder: grants.Writable) -> Session fails glue.LibraryError
+  // This doesn't call the library, since a crash or a hang here couldn't be contained.
+  Session.open(folder: grants.Writable) -> Session
+
+  // Any other call connects too if it has to, as it does after a crash.
+  Session.connect(self) within time_limit -> ok | failed(glue.LibraryError)
 
   // The robot says when trays were placed and counted, so its clock also says when they're due.
   Session.now(self) within time_limit -> ok(Moment) | failed(glue.LibraryError)

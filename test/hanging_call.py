@@ -11,11 +11,11 @@ import threading
 import unittest
 from pathlib import Path
 from types import SimpleNamespace
-from unittest.mock import Mock
+from unittest.mock import Mock, patch
 
 PATIENCE = 30  # Seconds. Only a failing test waits this long.
 
-# Each of Session's calls, with its arguments.
+# Each of Session's calls to a connection, with its arguments.
 CALLS = {
     "now": (),
     "shelves": (),
@@ -25,7 +25,8 @@ CALLS = {
     "remove": ("oat/1",),
 }
 
-sys.modules["labrobot"] = SimpleNamespace()
+# A test passes the connection that it wants in place of the robot's folder.
+sys.modules["labrobot"] = SimpleNamespace(connect=lambda connection: connection)
 sys.modules["stet"] = SimpleNamespace(Photograph=Mock(), Shelf=Mock())
 Session = runpy.run_path(str(Path(__file__).resolve().parent.parent / "src/robot.py"))["Session"]
 
@@ -73,7 +74,7 @@ def call(session, name):
 class LockTest(unittest.TestCase):
     def test_every_call_is_listed(self):
         names = {name for name in vars(Session) if not name.startswith("_")}
-        self.assertEqual(names, {"open", *CALLS})
+        self.assertEqual(names, {"open", "connect", *CALLS})
 
     def test_a_call_is_refused_while_another_hangs(self):
         for first, second in itertools.product(CALLS, repeat=2):
@@ -95,6 +96,30 @@ class LockTest(unittest.TestCase):
             self.assertEqual(connection.calls, 1)
             call(session, second)
             self.assertEqual(connection.calls, 2)
+
+    def test_a_call_is_refused_while_connecting_hangs(self):
+        is_hanging, may_go_on = threading.Event(), threading.Event()
+
+        def hang(connection):
+            is_hanging.set()
+            may_go_on.wait(PATIENCE)
+            return connection
+
+        with patch("labrobot.connect", side_effect=hang) as connect:
+            session = Session.open(Connection(lambda: None))
+            connect.assert_not_called()
+            hanging = threading.Thread(target=session.connect, daemon=True)
+            hanging.start()
+            self.assertTrue(is_hanging.wait(PATIENCE))
+            for name in CALLS:
+                self.assertRaisesRegex(RuntimeError, "still busy", call, session, name)
+
+            # That one connection serves all of the later calls.
+            may_go_on.set()
+            hanging.join()
+            for name in CALLS:
+                call(session, name)
+            connect.assert_called_once()
 
     def test_a_call_that_fails_leaves_the_robot_free(self):
         def jam():
