@@ -41,7 +41,7 @@ pub type Book {
   claim every method { @keeps_records_of(old self) }
 
   // A shelf that's kept for one tray is never given to another.
-  claim every method except [free, free_lost_shelves, record_removal] {
+  claim every method except [free, free_lost_shelves, update_shelves, record_removal] {
     every name, tray in old @shelves { @shelves.get(name) == tray }
   }
 
@@ -137,6 +137,25 @@ pub fn Book.shelf_of(self, tray: Tray) -> Text? {
 
 pub fn Book.is_done(self) -> Bool {
   @shelves.is_empty() and @lots.all((_, lot) => lot.latest is :finished(_))
+}
+
+// Brings the waiting trays' shelves into line with what the robot says.
+pub fn Book.update_shelves(edit self, seen: [Shelf], held: [Text]) {
+  claim @has_room_for_waiting_trays(seen, held)
+  claim every name, lot in @lots { not @is_passed_over(name, lot, seen) }
+
+  @free_lost_shelves(seen, held)
+  @assign_shelves(seen)
+}
+
+// Whether no waiting tray is left with a shelf that has another tray on it, or that has gone.
+pub spec fn Book.has_room_for_waiting_trays(self, seen: [Shelf], held: [Text]) -> Bool {
+  every name, tray in @shelves {
+    @was_placed(tray)
+      or (every shelf in seen {
+        shelf.name != name or shelf.tray is none or shelf.tray == tray.label()
+      }) and (held.has(tray.label()) or any shelf in seen { shelf.name == name })
+  }
 }
 
 // Keeps a shelf for each waiting tray that one suits. Lots go in the order that they were entered,

@@ -172,9 +172,7 @@ test "the shelves are shared out as in a plain model" (steps: List<Step>) {
         tests.push(ModelTest { tray: first_tray("lot{number}"), temperature })
       }
       :look(sights) => {
-        seen = listing(tests, sights)
-        book.free_lost_shelves(seen, held_trays(tests, sights))
-        book.assign_shelves(seen)
+        book.update_shelves(listing(tests, sights), held_trays(tests, sights))
         model_look(edit tests, sights)
       }
       :advance(slot, is_retested) => if tests.find_where(one => one.slot == slot) is some(at) {

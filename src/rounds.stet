@@ -142,6 +142,13 @@ fn place_waiting_trays(lab: Path, session: Session, edit warnings: Warnings) {
     last chambers.place(_, placed, _, _) returned at and placed == tray and at == placed_at
   }
 
+  // Each placing that the robot confirms gets saved, unless the run stops.
+  claim if succeeds {
+    after chambers.place(_, tray, _, _) returned _ {
+      any book_file.change returned saved { saved.was_placed(tray) }
+    }
+  }
+
   seen = chambers.shelves(session) catch Trouble(e) {
     return warnings.add("couldn't list the shelves: {e.reason}")
   }
@@ -168,26 +175,14 @@ fn place_waiting_trays(lab: Path, session: Session, edit warnings: Warnings) {
 }
 
 fn assign_shelves(lab: Path, seen: [Shelf], held: [Text]) -> Book {
-  // No waiting tray is left with a shelf that has another tray on it.
+  // The shelves that it returns are the ones on the disk.
   claim if succeeds {
-    every shelf in seen {
-      if shelf.tray is some(label) and result.shelves.get(shelf.name) is some(tray) {
-        label == tray.label() or result.was_placed(tray)
-      }
-    }
+    last book_file.change returned saved and identical(saved, result)
   }
 
-  // Nor is one left waiting for a shelf that has gone.
-  claim if succeeds {
-    every name, tray in result.shelves {
-      result.was_placed(tray) or held.has(tray.label()) or any shelf in seen { shelf.name == name }
-    }
-  }
+  claim if succeeds { result.has_room_for_waiting_trays(seen, held) }
 
-  book_file.change(lab, (edit book) => {
-    book.free_lost_shelves(seen, held)
-    book.assign_shelves(seen)
-  })
+  book_file.change(lab, (edit book) => book.update_shelves(seen, held))
 }
 
 fn warn_of_missing_chambers(book: Book, seen: [Shelf], edit warnings: Warnings) {
