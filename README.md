@@ -22,7 +22,7 @@ The report is:
     oat  2            89 93 92 92  92%        accepted: spread 4 is within 11 for a mean of 92%
     rye  1            59 64 59 59  60%        accepted: spread 5 is within 19 for a mean of 60%
 
-In a lab, leave `run --robot DIR` running, and use `add` and `report` beside it. It can be stopped and started at any time. The records are in lab/book.json, or the folder that `--lab` names. The exit code is 2 for a wrong command line, and 1 for a command that's refused or fails. The top of robot/labrobot.py lists the stand-in's settings.
+In a lab, leave `run --robot DIR` running, and use `add` and `report` beside it. It can be stopped and started at any time, and a second `run` for the same lab or robot is refused. The records are in lab/book.json, or the folder that `--lab` names. The exit code is 2 for a wrong command line, and 1 for a command that's refused or fails. The top of robot/labrobot.py lists the stand-in's settings.
 
 ## What's proved
 **Results**
@@ -33,22 +33,23 @@ In a lab, leave `run --robot DIR` running, and use `add` and `report` beside it.
 
 **Shelves**
 - A shelf is kept for one tray at most, and a tray has one shelf at most.
-- A tray is only given a shelf that the robot has just listed as empty and at the method's temperature, and that isn't being kept for another. When shelves are given out, no waiting tray is passed over while there's such a shelf.
-- The robot is only told to place a tray on the shelf that's been saved for it, and never if its latest list had another tray there.
-- Once a tray is recorded as placed, it keeps its shelf until it has had its final count and the robot has said that it's out. Before that, it only loses the shelf if the robot lists another tray there, or lists it as empty at another temperature.
+- A tray is only given a shelf that the robot has just listed as empty and at the method's temperature, and that isn't being kept for another. When shelves are given out, no waiting tray is left without one while there's such a shelf.
+- The robot is only told to place a tray on the shelf that's been saved for it, and never if its latest list had another tray there. That shelf was on the list, unless the robot says that it already has the tray.
+- Once a tray is recorded as placed, it keeps its shelf until it has had its final count and the robot has said that it's out. Before it's placed, it only loses the shelf if the robot lists another tray there, lists it as empty at another temperature, or has neither the shelf nor the tray.
 
 **Retests**
 - The robot isn't told to place a retest until the saved records have its original's final count, dated on or after the last day and out of tolerance.
 - It isn't told to place a tray that's recorded as placed, or to remove one that has no final count.
 
 **Records**
-- Each count that's accepted from the robot is saved for the tray that was counted, with its date and numbers unchanged, unless the run stops first. A placing is recorded with the robot's date. Neither changes another lot or any shelf.
+- Each count that's accepted from the robot is saved for the tray that was counted, with its date and numbers unchanged, unless the run stops first. So is each placing that the robot confirms, with the robot's date. Neither changes another lot or any shelf.
 - No command saves a book that has lost or altered a lot's method, a date or a count that the file had.
 
 ### Where the proofs stop
-- They're about what the tool asks of the robot and what it saves. Nothing is proved about the Python code, and the robot's clock, list and answers are taken at their word. So it's up to the robot to refuse a shelf that someone has filled since its list, or that it no longer lists.
-- They speak of the book as a round last read or saved it. That no other `run` changes it meanwhile, and that the disk keeps it, is only tested.
+- They're about what the tool asks of the robot and what it saves. Nothing is proved about the Python code, and the robot's clock, list and answers are taken at their word. So it's up to the robot to refuse a shelf that someone has filled since its list.
+- They speak of the book as a round last read or saved it. That it's read back as it was saved, and that no other `run` uses the lab or the robot meanwhile, is only tested.
 - They don't say that the rounds get a test done, since a tool that never called the robot would break none of them. That's only tested.
+- A tray is known by its label alone, and its shelf's temperature isn't watched once it's placed. NOTES.md asks about both.
 
 ## What's checked at run time
 - The robot has to return one count for each replicate, from 0 to the number of seeds. Otherwise nothing is recorded, and the tray is counted again.
@@ -57,6 +58,6 @@ In a lab, leave `run --robot DIR` running, and use `add` and `report` beside it.
 
 ## What's only tested
 - The numbers in the tolerance tables, against the formula that they come from, and that the means 0%, 1% and 100% use the last row.
-- That every lot gets its result, and that the robot's own shelves never hold two trays. These are tested against a robot that crashes and hangs, and through kills, power cuts and a failing disk.
-- That the session carries on after the Python process really dies, and that the robot gets no second call while one hangs. The second is tested on src/robot.py alone, without the ten-minute wait.
+- That every lot gets its result, and that the robot's own shelves never hold two trays. These are tested against a robot that crashes and hangs, with shelves that come and go, and through kills, power cuts and a failing disk.
+- That the session carries on after the Python process really dies at any call, and that the robot gets no second call while one hangs. The second is tested on src/robot.py alone, without the ten-minute wait.
 - That a round counts the trays that are due, the order of lots, that no two trays share a label, commands that run at once, and the report, including the viability that it prints.
