@@ -1,16 +1,12 @@
 # Notes
 
 ## Open questions
-1. **Which robot library?** SPEC.md names none. robot/labrobot.py stands in for it, and makes its counts up. The real one has to be put behind src/robot.py, and has to know the time and which tray is on each shelf, even after a crash or in a chamber that's out of use.
-2. **Which tolerance tables?** SPEC.md gives none. Those in src/viability.stet are for 2, 3 and 4 replicates of 100 seeds, and were worked out by Miles's formula for a two-way test at 2.5%, on which ISTA's are based. No published copy was at hand, and rounding may move a row's edge by one, so check them against the lab's rules before use. The closest calls are two replicates at a mean of 80% or 21% (12, all but 13), and four at 67% or 34% (18, all but 19). Other numbers of replicates are refused.
-3. **What's the tolerance for a mean of 1%?** The tables' last row is for 99% and 2%, and it's also used for 0%, 1% and 100%. That only matters at 1%, where the formula allows less: 2 for three replicates in place of 4, and 3 for four in place of 5. So `0 0 0 5` is accepted, and the formula would retest it.
-4. **Does a retest replace its original?** Here it does: it's judged alone, and a lot's viability is that of its first test within tolerance. ISTA's rules would compare the two tests and average them.
-5. **Is there a last retest?** SPEC.md says "exactly when", so a retest that's out of tolerance is retested too, with no limit.
-6. **What's fit for sale?** SPEC.md gives no minimum, so the tool reports viability and leaves the verdict to the lab.
-7. **Should a doubtful test be flagged or repeated?** It's accepted with no warning if its chamber went from 20 to 45 °C meanwhile, or if its count fell from `80 82` to `0 0`. One that's counted on day 60 for day 7 is accepted too, and only marked as late. SPEC.md books retests for the spread alone.
-8. **May two labs' folders share a robot?** They can take turns, but a label doesn't name its lab. If one has kept a shelf for `rye/1` and is stopped before placing it, and the other puts its own `rye/1` there, the first counts that tray as its own and removes it. Until labels name the lab, use one folder for each robot, or lot names that differ.
-9. **Should a test be withdrawn or restarted by a command?** There's none, so a lot that's entered wrongly stays, and `-d 4 7` enters a lot named `7`. A tray that's lost, that's moved by hand before its placing is recorded, or whose shelf is listed but always refused, is tried for ever, with a warning. `--until-done` then never ends.
-10. **Should the library be restarted if it goes wrong without dying?** It's only connected again after its process has died. A call that hangs for good holds up every tray, with warnings, until someone restarts `run`.
+They keep the numbers that the owner knows them by.
+- **4. Does a retest replace its original?** Here it does: it's judged alone, and a lot's viability is that of its first test within tolerance. ISTA's rules would compare the two tests and average them.
+- **6. What's fit for sale?** SPEC.md gives no minimum, so the tool reports viability and leaves the verdict to the lab.
+- **7. Should a doubtful test be flagged or repeated?** It's accepted with no warning if its chamber went from 20 to 45 °C meanwhile, or if its count fell from `80 82` to `0 0`. One that's counted on day 60 for day 7 is accepted too, and only marked as late. SPEC.md books retests for the spread alone.
+- **8. May two labs' folders share a robot?** They can take turns, but a label doesn't name its lab. If one has kept a shelf for `rye/1` and is stopped before placing it, and the other puts its own `rye/1` there, the first counts that tray as its own and removes it. Until labels name the lab, use one folder for each robot, or lot names that differ.
+- **9. Should a test be withdrawn or restarted by a command?** There's none, so a lot that's entered wrongly stays, and `-d 4 7` enters a lot named `7`. A tray that's lost, that's moved by hand before its placing is recorded, or whose shelf is listed but always refused, is tried for ever, with a warning. `--until-done` then never ends.
 
 ## Rules that must always hold
 1. Viability is the mean of the replicates' percentages, rounded half up to a whole percent.
@@ -21,6 +17,10 @@
 6. A crash, of the robot's library or of the tool, loses no lot and no recorded count, and the work carries on.
 
 ## Other rules
+- The robot is the stand-in, robot/labrobot.py. A real library behind src/robot.py would have to know the time and which tray is on each shelf, even after a crash or in a chamber that's out of use.
+- The tolerance tables are those in src/viability.stet, for 2, 3 and 4 replicates of 100 seeds. Other numbers of replicates are refused.
+- The tables' last row is for means of 99% and 2%, and also serves for 0%, 1% and 100%. So `0 0 0 5` is accepted.
+- There's no last retest. One that's out of tolerance is retested too.
 - One tray has all of a test's replicates. Its label is the lot's name and the test's number, as in `oat/2`.
 - A lot's name can be entered only once, and a lot can't be changed or withdrawn. A command that repeats a name adds none of its lots. Names are compared exactly, so case and spaces count.
 - Waiting lots get shelves in the order that they were entered, so a retest goes before newer lots. A retest uses its original's method.
@@ -30,6 +30,7 @@
 - If count days are missed, one count is taken for them all. A final count that's a day or more late still stands, and the report marks it.
 - A test that's out of tolerance shows its mean, but gives the lot no viability.
 - A call to the robot that fails, crashes or takes over 10 minutes is tried again each round, with no limit, while other trays carry on. Its warning is logged when the problem begins. But while a call is still hanging, the robot is given no other.
+- A library that hangs isn't restarted, since its arm may still be moving. It's only connected again after its process has died, so a call that hangs for good holds up every tray, with warnings, until someone restarts `run`.
 - A tray that hasn't been placed gets a new shelf if another tray or temperature turns up on its own, or the robot stops listing that. It keeps an unlisted shelf only if the robot says that it has the tray, as after a placing that gave no answer.
 - A tray that's been placed keeps its shelf even if the robot sees that as empty, so one that's taken out by hand can be put back.
 - A shelf that the robot lists more than once counts as empty only if it's empty each time.

@@ -3,7 +3,11 @@
 Schedules germination tests on a lab robot, and works out each seed lot's viability.
 It puts each lot's tray on a free shelf at the right temperature, has it counted on the method's days, and books a retest if the final counts disagree by more than the tolerance table allows.
 
-**The robot here is a stand-in** (robot/labrobot.py), which makes its counts up. src/robot.py is where the real library goes. NOTES.md has this and other open questions, including where the tolerance tables come from.
+**The robot here is a stand-in** (robot/labrobot.py), which makes its counts up. src/robot.py is where the real library goes.
+
+**The tolerance tables need checking against a published copy.** They were worked out by Miles's formula for a two-way test at 2.5%, on which ISTA's are based, and rounding may move a row's edge by one. The closest calls are two replicates at a mean of 80% or 21% (12, all but 13), and four at 67% or 34% (18, all but 19). At a mean of 1% they allow more than the formula: 4 for three replicates in place of 2, and 5 for four in place of 3.
+
+NOTES.md has the other rules, and the open questions.
 
 ## Running it
 `stet build` needs Python 3.11, and writes tmp/main, with tmp/main.foreign beside it. This rehearses two lots, on a clock that moves six hours each round:

@@ -61,7 +61,7 @@ pub fn needs_retest(seedlings: Seedlings) -> Bool {
   spread(seedlings) > tolerance(seedlings.size, mean(seedlings))
 }
 
-// NOTES.md says where these tables come from.
+// README.md says where these tables come from.
 table tolerance_of_two(viability: Int) -> Int {
   51..=54 => 16
   55..=68 => 15
