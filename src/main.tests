@@ -21,6 +21,13 @@ fn finish_lots() -> HostProcess {
   running
 }
 
+fn run_for(lab: Str, time: Duration) {
+  running = start_command("--lab {lab} run --robot robot --every 6h")
+  wait(time)
+  running.signal(:kill)
+  wait(1s)
+}
+
 fn refusal(command: Str) -> Text {
   result = run_command(command)
   expect result.exit_code == 2
@@ -378,5 +385,19 @@ test "each call that the robot refuses is logged, and tried again" with scenario
       "germinate: couldn't remove oat/1 from A1: jammed",
     ]
     expect run_command("report").stdout.contains("accepted") and Robot.trays.is_empty()
+  })
+}
+
+test "a lab that was stopped before a placing doesn't get another lab's result" with scenarios {
+  with_tool(() => {
+    for lab in ["north", "south"] { _ = run_command("--lab {lab} add rye -t 20 -d 7") }
+    Robot.place.answer_next(:timed_out)
+    run_for("north", 1h)
+    run_for("south", 1h)
+    expect Robot.ever_placed.is_empty()
+
+    expect start_command("--lab north {run_to_end}").wait_for_exit(24h * 8) == 0
+    expect Robot.ever_placed == ["rye/1"]
+    expect run_command("--lab south {run_to_end}").stderr.contains("another lab")
   })
 }
