@@ -1,8 +1,10 @@
+import file_details
 import glue
+import io
 import sim
 import server/scenarios {
-  CommandResult, HostProcess, check_all_or_nothing, check_concurrent, read_file, run_command,
-  start_command, wait, write_file,
+  CommandResult, HostProcess, check_all_or_nothing, check_concurrent, main_host, read_file,
+  run_command, start_command, wait, write_file,
 }
 import ./fake_robot { Arm, FakeRobot, Placed, Unreliable }
 import ./robot { Robot }
@@ -21,11 +23,12 @@ fn finish_lots() -> HostProcess {
   running
 }
 
-fn run_for(lab: Str, time: Duration) {
+fn run_for(lab: Str, time: Duration) -> HostProcess {
   running = start_command("--lab {lab} run --robot robot --every 6h")
   wait(time)
   running.signal(:kill)
   wait(1s)
+  running
 }
 
 fn refusal(command: Str) -> Text {
@@ -392,12 +395,95 @@ test "a lab that was stopped before a placing doesn't get another lab's result" 
   with_tool(() => {
     for lab in ["north", "south"] { _ = run_command("--lab {lab} add rye -t 20 -d 7") }
     Robot.place.answer_next(:timed_out)
-    run_for("north", 1h)
-    run_for("south", 1h)
+    for lab in ["north", "south"] { _ = run_for(lab, 1h) }
     expect Robot.ever_placed.is_empty()
 
     expect start_command("--lab north {run_to_end}").wait_for_exit(24h * 8) == 0
     expect Robot.ever_placed == ["rye/1"]
     expect run_command("--lab south {run_to_end}").stderr.contains("another lab")
+  })
+}
+
+type Side = north | south
+type Spelling = plain | dotted | roundabout | absolute | linked
+
+type LabEvent =
+  | run(Side, Spelling, Arm, is_long: Bool)
+  | run_a_copy(Side)
+  | start_afresh(Side)  // Its folder is deleted, and a new one takes the name.
+  | swap_folders
+
+type LabEvents = List<LabEvent> where it.size <= 8
+
+fn spell(side: Side, spelling: Spelling) -> Text {
+  match spelling {
+    :plain => side.name
+    :dotted => "./{side.name}/"
+    :roundabout => "{side.name}/../{side.name}"
+    :absolute => "/here/{side.name}"
+    :linked => "{side.name}.link"
+  }
+}
+
+// Every lab has a lot of the same name.
+fn start_lab(side: Side) {
+  main_host().run_function(() => io.remove_tree("./{side.name}"))
+  _ = run_command("--lab {side.name} add rye -t 20 -d 1")
+}
+
+fn copy_lab(from: Str, to: Str) {
+  main_host().run_function(() => {
+    io.make_folders("./{to}")
+    for name in io.list_names("./{from}") { io.copy_file("./{from}/{name}", "./{to}/{name}") }
+  })
+}
+
+test "whatever becomes of labs' folders, only the first lab gets to use a robot" (events: LabEvents)
+    with scenarios {
+  with_tool(() => {
+    for side in Side.all { start_lab(side) }
+    main_host().run_function(() => {
+      file_details.make_symlink("north", "north.link")
+      file_details.make_symlink("south", "south.link")
+    })
+
+    // The model knows a lab by whose records they are, and which folder they're in.
+    var records = [-1, -2], owner: Text? = none
+    for number, event in events {
+      (lab, folder, time): (Text, Text, Duration) = match event {
+        :run(side, spelling, arm, is_long) => {
+          Robot.arm = arm
+          (
+            "{records[Int(side)]} {side.name}",
+            spell(side, spelling),
+            if is_long { 25h } else { 1h },
+          )
+        }
+        :run_a_copy(side) => {
+          copy_lab(side.name, "copy{number}")
+          ("{records[Int(side)]} copy{number}", "copy{number}", 1h)
+        }
+        :start_afresh(side) => {
+          start_lab(side)
+          records[Int(side)] = number
+          continue
+        }
+        :swap_folders => {
+          expect main_host().run_function(() => io.swap("north", "south"))
+          records.swap(0, 1)
+          continue
+        }
+      }
+
+      if owner is none { owner = lab }
+      sessions = Robot.open.calls.size
+      running = run_for(folder, time)
+      if owner == lab {
+        expect Robot.open.calls.size == sessions + 1
+      } else {
+        expect Robot.open.calls.size == sessions
+        expect running.exit_code() == 1 and running.stderr().contains("another lab")
+      }
+    }
   })
 }
