@@ -28,6 +28,13 @@ The report is:
 
 In a lab, leave `run --robot DIR` running, and use `add` and `report` beside it. It can be stopped and started at any time, and a second `run` for the same lab or robot is refused. The records are in lab/book.json, or the folder that `--lab` names. The exit code is 2 for a wrong command line, and 1 for a command that's refused or fails. The top of robot/labrobot.py lists the stand-in's settings.
 
+### A robot belongs to one lab
+That's the first lab that's run on it, and `run` for any other exits with 1 and moves nothing. The robot's folder has an owner.txt, with the lab's real path and the random id from the lab's id.txt, and both have to match.
+- Another spelling of the folder, or a link to it, is the same lab. So is a backup that's put back in the same place, with its id.txt.
+- **A lab that's been moved, renamed or copied counts as another lab.** So does a new lab in the old one's place.
+- **To hand a robot over,** stop `run`, delete owner.txt from the robot's folder, and run the new lab. First let the old lab finish, or take its trays out, since a label doesn't say whose tray it is. A lab that has only moved can leave its trays where they are.
+- A robot that was last run before there were owners has none yet. If two labs took turns on it, see that only one's trays are in it before the next run.
+
 ## What's proved
 **Results**
 - Viability is the mean of the replicates, rounded half up.

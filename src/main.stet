@@ -7,6 +7,7 @@ import ./book { Book, LotExists, LotName }
 import ./book_file
 import ./chambers { Trouble }
 import ./lot { CountDays, Method }
+import ./owner
 import ./report
 import ./robot { Robot, Session }
 import ./rounds
@@ -24,8 +25,8 @@ claim never uses Book.record_removal except [rounds.remove_finished_trays]
 claim never uses Book.free_lost_shelves except [rounds.place_waiting_trays]
 claim never uses Book.assign_shelves except [rounds.place_waiting_trays]
 
-// run_robot takes its locks and lets the robot's library have its folder. rounds.run claims the
-// rest.
+// run_robot takes its locks and its robot, and lets the robot's library have its folder. rounds.run
+// claims the rest.
 claim never uses files except [files.read, io.make_folders, book_file.change, run_robot]
 
 // Schedules germination tests on the lab's robot, and works out each seed lot's viability.
@@ -79,6 +80,9 @@ fn add_lots(lab: Path, names: LotNames, options: MethodOptions) {
 
 // A run has both its lab and its robot to itself, since it acts on what it last saw of each.
 fn run_robot(lab: Path, robot_folder: Path, pause: Duration, until_done: Bool) {
+  // The robot gets no call unless it belongs to this lab.
+  claim before Session.open { owner.take_robot(lab, robot_folder) returned _ }
+
   io.make_folders(lab)
   _lab_lock = io.lock("{lab}/run.lock", 0s) catch io.Error { reason: :busy, .. } {
     fail error.other("the robot is already being run for this lab")
@@ -89,6 +93,7 @@ fn run_robot(lab: Path, robot_folder: Path, pause: Duration, until_done: Bool) {
     fail error.other("the robot is already being run for another lab")
   }
 
+  owner.take_robot(lab, robot_folder)
   session = reopen.after_crash(() => Session.open(grants.writable(robot_folder)))
   chambers.connect(session) catch Trouble(e) {
     fail error.other("couldn't open a session to the chambers: {e.reason}")

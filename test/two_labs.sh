@@ -32,9 +32,27 @@ place A2 pea/1
 END
 test "$code" = 1
 
-# It has its turn once the north's run has stopped, and goes round the north's trays.
+# The robot is still the north's once its run has stopped, under any name for that folder.
 kill "$running"
 wait "$running" 2> /dev/null || true
+cp -R north copy
+for lab in south copy; do
+  code=0
+  timeout 10 "$PROGRAM" --lab "$lab" run --robot robot --until-done 2> err || code=$?
+  test "$code" = 1
+  grep 'belongs to another lab' err > /dev/null
+done
+cut -d ' ' -f 2- robot/moves.log | diff - moves
+
+ln -s north link
+"$PROGRAM" --lab north add bean -t 25 -d 7
+run_until_killed "$PWD/link/"
+wait_until_placed bean/1
+kill "$running"
+wait "$running" 2> /dev/null || true
+
+# The south has its turn once the robot is handed over, and goes round the north's trays.
+rm robot/owner.txt
 run_until_killed south
 wait_until_placed rye/1
 grep 'place A3 rye/1' robot/moves.log > /dev/null
