@@ -487,3 +487,23 @@ test "whatever becomes of labs' folders, only the first lab gets to use a robot"
     }
   })
 }
+
+test "a test whose chamber overheats is marked, with one warning" with scenarios {
+  with_tool(() => {
+    _ = run_command("add oat -t 20 -d 7 -r 2")
+    running = start_command(run_to_end)
+    wait(25h)
+    Robot.temperatures["A1"] = 45
+    wait(48h)
+    expect run_command("report").stdout.ends_with("09:00 UTC (chamber was at 45 °C)\n")
+
+    Robot.temperatures["A1"] = 20
+    expect running.wait_for_exit(24h * 7) == 0
+    expect running.stderr() == "germinate: the chamber of oat/1 is at 45 °C, and not 20 °C\n"
+    expect running.stdout().lines() == [
+      "2027-03-01 09:00 UTC  placed oat/1 on A1",
+      "2027-03-08 09:00 UTC  counted oat/1: 90 90, accepted: spread 0 is within 9 for a mean of 90%",
+    ]
+    expect run_command("report").stdout.ends_with("for a mean of 90% (chamber was at 45 °C)\n")
+  })
+}
