@@ -14,6 +14,7 @@ pub shared type FakeRobot {
   pub counts: Map<Text, List<Int>> = Map(),  // Any other tray has 90 in each replicate.
   pub ever_placed: List<Text> = [],
   pub arm: Arm = :working,
+  pub can_list: Bool = true,
 }
 
 pub FakeRobot is Robot {
@@ -25,6 +26,7 @@ pub FakeRobot is Robot {
   fn now(self, _session: Session) -> Robot.now { :ok(Clock.now()) }
 
   fn shelves(self, _session: Session) -> Robot.shelves {
+    if not @can_list { return :failed(glue.LibraryError { message: "no list" }) }
     :ok(@temperatures.map((name, temperature) => Shelf { name, temperature, tray: @tray_on(name) }))
   }
 

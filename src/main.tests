@@ -507,3 +507,71 @@ test "a test whose chamber overheats is marked, with one warning" with scenarios
     expect run_command("report").stdout.ends_with("for a mean of 90% (chamber was at 45 °C)\n")
   })
 }
+
+// For a method at 20 °C, there are two pairs that tie.
+table Climate | degrees: Int? {
+  right       | 20
+  cool        | 15
+  warm        | 25
+  freezing    | -5
+  hot         | 45
+  unlisted    | none
+}
+
+data ChamberDay { climates: [Climate; 2], can_list: Bool, arm: Arm }
+type ChamberDays = List<ChamberDay> where it.size <= 8
+
+// Each row of the report, as the tray's label and its status.
+fn statuses() -> Map<Text, Text> {
+  lines = run_command("report").stdout.lines()
+  status_at = lines[0].find_bytes("STATUS") else panic("the report has its headings")
+  Map.of(lines[1..], line => (line.words().list()[..2].join("/"), "{line[status_at..]}"))
+}
+
+// Each day has one round, in a run that's then killed.
+test "a test is marked with the furthest temperature that was listed while it grew" (
+  days: ChamberDays,
+) with scenarios {
+  with_tool(() => {
+    Robot.counts["oat/1"] = [70, 90]
+    _ = run_command("add oat rye pea -t 20 -d 1 -d 3 -r 2")
+    var wrong = Map<Text, List<Int>>()
+    calm = ChamberDay { climates: [:right, :right], can_list: true, arm: :working }
+    for day in [calm] + days + [calm] {
+      Robot.arm = day.arm
+      Robot.can_list = day.can_list
+      Robot.temperatures.clear()
+      for slot, climate in day.climates {
+        if climate.degrees is some(degrees) { Robot.temperatures["A{slot}"] = degrees }
+      }
+
+      var warnings = List<Text>()
+      for tray, placed in copy Robot.trays {
+        if day.can_list
+            and Robot.temperatures.get(placed.shelf) is some(degrees)
+            and degrees != 20 {
+          wrong.get_or_insert(tray, []).push(degrees)
+          warnings.push("germinate: the chamber of {tray} is at {degrees} °C, and not 20 °C")
+        }
+      }
+
+      logged = run_for("lab", 1h).stderr()
+      expect logged.count("chamber of") == warnings.size
+      for warning in warnings { expect logged.contains(warning) }
+      for tray, status in statuses() {
+        furthest = wrong.get(tray)?.sorted_by(degrees => -(degrees - 20).abs()).first()
+        expect status.cut_text(" (chamber was at ").1 == furthest.map(degrees => "{degrees} °C)")
+      }
+
+      wait(23h)
+    }
+
+    _ = finish_lots()
+    expect statuses().map((tray, status) => "{tray} {status.cut_text(" (").0}") == [
+      "oat/1 retest booked: spread 20 exceeds 12 for a mean of 80%",
+      "oat/2 accepted: spread 0 is within 9 for a mean of 90%",
+      "rye/1 accepted: spread 0 is within 9 for a mean of 90%",
+      "pea/1 accepted: spread 0 is within 9 for a mean of 90%",
+    ]
+  })
+}
