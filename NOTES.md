@@ -4,7 +4,7 @@
 They keep the numbers that the owner knows them by.
 - **4. Does a retest replace its original?** Here it does: it's judged alone, and a lot's viability is that of its first test within tolerance. ISTA's rules would compare the two tests and average them.
 - **6. What's fit for sale?** SPEC.md gives no minimum, so the tool reports viability and leaves the verdict to the lab.
-- **7. Should a doubtful test be flagged or repeated?** It's accepted with no warning if its chamber went from 20 to 45 °C meanwhile, or if its count fell from `80 82` to `0 0`. One that's counted on day 60 for day 7 is accepted too, and only marked as late. SPEC.md books retests for the spread alone.
+- **7. Should a doubtful test be flagged or repeated?** It's accepted with no warning if its count fell from `80 82` to `0 0`. One that's counted on day 60 for day 7 is accepted too, and only marked as late. SPEC.md books retests for the spread alone.
 - **9. Should a test be withdrawn or restarted by a command?** There's none, so a lot that's entered wrongly stays, and `-d 4 7` enters a lot named `7`. A tray that's lost, that's moved by hand before its placing is recorded, or whose shelf is listed but always refused, is tried for ever, with a warning. `--until-done` then never ends.
 
 ## Rules that must always hold
@@ -15,6 +15,8 @@ They keep the numbers that the owner knows them by.
 5. No count is recorded that has more seedlings than seeds, or another number of replicates than its method, and no final count is taken early.
 6. A crash, of the robot's library or of the tool, loses no lot and no recorded count, and the work carries on.
 7. A lab never counts or removes another lab's tray, unless someone has handed the robot over.
+8. A test is marked exactly when its chamber was seen at the wrong temperature while it grew, and no crash or later round loses a mark.
+9. A mark never changes a viability, or whether a retest is booked.
 
 ## Other rules
 - The robot is the stand-in, robot/labrobot.py. A real library behind src/robot.py would have to know the time and which tray is on each shelf, even after a crash or in a chamber that's out of use.
@@ -36,3 +38,6 @@ They keep the numbers that the owner knows them by.
 - A shelf that the robot lists more than once counts as empty only if it's empty each time.
 - `run` stops if the robot fails, crashes or takes over 10 minutes as it first connects, or if the records can't be read or saved. Only one `run` at a time can use a lab's folder, or a robot's.
 - A robot becomes a lab's as its first `run` begins, even if that then can't connect or has no lots. A lab may have had several robots.
+- A round lists the shelves before it counts and again before it places, and either list can mark a test. Every listing of a shelf counts, even one with no tray on it. The warning is logged when that temperature is first listed, and again if it comes back or `run` is restarted.
+- A test can be marked from the round that records its placing until its final count.
+- A list that hangs is like any other call that does, so counts wait until it has ended.

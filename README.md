@@ -28,6 +28,11 @@ The report is:
 
 In a lab, leave `run --robot DIR` running, and use `add` and `report` beside it. It can be stopped and started at any time, and a second `run` for the same lab or robot is refused. The records are in lab/book.json, or the folder that `--lab` names. The exit code is 2 for a wrong command line, and 1 for a command that's refused or fails. The top of robot/labrobot.py lists the stand-in's settings.
 
+### Marks
+A test's status ends with any of these, in this order. They're for the lab to judge, and change no viability and no retest.
+- `(counted late, on day 9)`: the final count was a day or more late.
+- `(chamber was at 45 °C)`: the robot listed the growing tray's shelf at another temperature than the method's. `run` checks that each round, before it counts, and warns too. Of several temperatures, this is the furthest from the method's, and on a tie the first seen. An unlisted shelf or a failed list marks nothing, and a retest starts unmarked.
+
 ### A robot belongs to one lab
 That's the first lab that's run on it, and `run` for any other exits with 1 and moves nothing. The robot's folder has an owner.txt, with the lab's real path and the random id from the lab's id.txt, and both have to match.
 - Another spelling of the folder, or a link to it, is the same lab. So is a backup that's put back in the same place, with its id.txt.
@@ -60,7 +65,7 @@ That's the first lab that's run on it, and `run` for any other exits with 1 and 
 - They're about what the tool asks of the robot and what it saves. Nothing is proved about the Python code, and the robot's clock, list and answers are taken at their word. So it's up to the robot to refuse a shelf that someone has filled since its list.
 - They speak of the book as a round last read or saved it. That it's read back as it was saved, and that no other `run` uses the lab or the robot meanwhile, is only tested.
 - They don't say that the rounds get a test done, since a tool that never called the robot would break none of them. That's only tested.
-- A tray is known by its label alone, and its shelf's temperature isn't watched once it's placed. NOTES.md asks about both.
+- A tray is known by its label alone. Nobody sees a chamber's temperature between rounds, or while `run` is stopped.
 
 ## What's checked at run time
 - The robot has to return one count for each replicate, from 0 to the number of seeds. Otherwise nothing is recorded, and the tray is counted again.

@@ -37,7 +37,7 @@ pub type Book {
     }
   }
 
-  // No lot, method or count is ever lost or altered.
+  // No lot, method, count or mark is ever lost or altered.
   claim every method { @keeps_records_of(old self) }
 
   // A shelf that's kept for one tray is never given to another.
@@ -302,6 +302,67 @@ pub fn Book.record_count(edit self, tray: Tray, count: Count) {
 
   edit lot = @lots.get(tray.lot) else panic("a tray's lot is in the book")
   lot.record_count(count)
+}
+
+// Returns the tray that's growing on this shelf, if the shelf isn't at its method's temperature.
+pub fn Book.tray_at_wrong_temperature(self, shelf: Shelf) -> Tray? {
+  tray = try @shelves.get(shelf.name)
+  if @is_growing(tray) and shelf.temperature != @lot_of(tray).method.temperature {
+    tray
+  } else {
+    none
+  }
+}
+
+pub fn Book.needs_mark(self, shelf: Shelf) -> Bool {
+  @tray_at_wrong_temperature(shelf) is some(tray) and @lot_of(tray).needs_mark(shelf.temperature)
+}
+
+pub fn Book.record_temperatures(edit self, seen: [Shelf]) {
+  claim @has_marks_for(seen)
+  claim identical(@shelves, old @shelves) and @lots.keys() == (old @lots).keys()
+
+  // No lot changes but by a mark, which is a temperature that its growing tray's shelf was seen at.
+  claim every name, was in old @lots { @is_same_or_marked(name, was, seen) }
+
+  for at, shelf in seen {
+    invariant @has_marks_for(seen[..at])
+    invariant identical(@shelves, old @shelves) and @lots.keys() == (old @lots).keys()
+    invariant every name, was in old @lots { @is_same_or_marked(name, was, seen) }
+
+    if @needs_mark(shelf) { @mark(@shelves[shelf.name], shelf.temperature) }
+  }
+}
+
+// Whether each growing tray's mark is at least as far out as its shelf was seen to be.
+pub spec fn Book.has_marks_for(self, seen: [Shelf]) -> Bool {
+  every shelf in seen {
+    if @shelves.get(shelf.name) is some(tray)
+        and @lots.get(tray.lot) is some(lot)
+        and tray.test_number == lot.retested.size + 1
+        and lot.latest is :growing(growing) {
+      not lot.method.is_further(shelf.temperature, growing.wrong_temperature)
+    }
+  }
+}
+
+spec fn Book.is_same_or_marked(self, name: Str, was: Lot, seen: [Shelf]) -> Bool {
+  @lots.get(name) is some(lot)
+    and (lot == was or any shelf in seen {
+      @shelves.get(shelf.name) is some(tray)
+        and tray.lot == name
+        and tray.test_number == was.retested.size + 1
+        and lot.has_gained_mark(was, shelf.temperature)
+    })
+}
+
+fn Book.mark(edit self, tray: Tray, degrees: Int) {
+  require @lot_of(tray).needs_mark(degrees)
+  claim @lots[tray.lot].has_gained_mark(old @lots[tray.lot], degrees)
+  claim @differs_only_in(tray.lot, old self)
+
+  edit lot = @lots.get(tray.lot) else panic("a tray's lot is in the book")
+  lot.mark(degrees)
 }
 
 // Whether the shelves, the order of the lots and every lot but this one are as they were.

@@ -23,7 +23,7 @@ pub fn change<E>(lab: Path, apply: readonly fn(edit Book) fails E) -> Book {
       last json.encode<Book> returned text and result == text.bytes
     }
 
-    // Whatever a command does, it saves each lot, method and count that the file had.
+    // Whatever a command does, it saves each lot, method, count and mark that the file had.
     claim before json.encode<Book>(now) {
       saved is none
         or last decode(bytes) returned was and saved == bytes and now.keeps_records_of(was)

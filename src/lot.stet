@@ -10,8 +10,16 @@ pub data Method { temperature: Int, replicates: Replicates, count_days: CountDay
 // Seedlings are counted from the start of the test, so a count includes the earlier ones.
 pub data Count { at: Moment, seedlings: Seedlings }
 
-pub data Growing { placed_at: Moment, counts: List<Count> = [] }
-pub data Finished { placed_at: Moment, early_counts: List<Count>, final_count: Count }
+// `wrong_temperature` is the furthest from the method's that the tray's shelf was seen at.
+pub data Growing { placed_at: Moment, counts: List<Count> = [], wrong_temperature: Int? = none }
+
+pub data Finished {
+  placed_at: Moment,
+  early_counts: List<Count>,
+  final_count: Count,
+  wrong_temperature: Int? = none,
+}
+
 pub type Test = waiting | growing(Growing) | finished(Finished)
 
 pub type Lot {
@@ -59,6 +67,23 @@ pub fn Method.final_day(self) -> Day {
   @count_days.max() else panic("a method has a count day")
 }
 
+// Whether a temperature is further from the method's than a test's mark, if it has one.
+pub fn Method.is_further(self, degrees: Int, mark: Int?) -> Bool {
+  claim result
+    == (@distance_to(degrees) > if mark is some(other) { @distance_to(other) } else { 0 })
+
+  (i128(degrees) - @temperature).abs() > (i128(mark else @temperature) - @temperature).abs()
+}
+
+spec fn Method.distance_to(self, degrees: Int) -> Int {
+  max(degrees - @temperature, @temperature - degrees)
+}
+
+// A mark is only ever replaced by a temperature that's further out.
+spec fn Method.keeps_mark(self, now: Int?, was: Int?) -> Bool {
+  now == was or now is some(degrees) and @is_further(degrees, was)
+}
+
 spec fn Growing.was_counted_for(self, day: Day) -> Bool {
   any count in @counts { count.at >= @placed_at + 24h * day }
 }
@@ -93,16 +118,20 @@ pub spec fn Lot.finished_test(self, number: Int) -> Finished? {
   @retested.get(number - 1)
 }
 
-// Whether this lot still has the method, the dates and all of the counts that it had before.
+// Whether this lot still has the method, the dates, the marks and all of the counts that it had
+// before.
 pub spec fn Lot.keeps_records_of(self, was: Lot) -> Bool {
   @method == was.method and @retested.starts_with(was.retested) and match was.latest {
     :waiting => true
     :growing(tray) => if @finished_test(was.retested.size + 1) is some(done) {
-      done.placed_at == tray.placed_at and done.early_counts.starts_with(tray.counts)
+      done.placed_at == tray.placed_at
+        and done.early_counts.starts_with(tray.counts)
+        and @method.keeps_mark(done.wrong_temperature, tray.wrong_temperature)
     } else {
       @latest is :growing(now)
         and now.placed_at == tray.placed_at
         and now.counts.starts_with(tray.counts)
+        and @method.keeps_mark(now.wrong_temperature, tray.wrong_temperature)
     }
     :finished(_) => self == was
   }
@@ -116,13 +145,20 @@ pub spec fn Lot.has_gained_placing(self, was: Lot, placed_at: Moment) -> Bool {
 // Whether all that has changed is that the growing test has this count, and any verdict on it.
 pub spec fn Lot.has_gained_count(self, was: Lot, count: Count) -> Bool {
   :growing(tray) = was.latest else return false
-  done = Finished { placed_at: tray.placed_at, early_counts: tray.counts, final_count: count }
+  done = Finished {
+    placed_at: tray.placed_at,
+    early_counts: tray.counts,
+    final_count: count,
+    wrong_temperature: tray.wrong_temperature,
+  }
+
   @method == was.method
     and if @method.count_days.any(day => count.at < tray.placed_at + 24h * day) {
       @retested == was.retested
         and @latest is :growing(now)
         and now.placed_at == tray.placed_at
         and now.counts == tray.counts + [count]
+        and now.wrong_temperature == tray.wrong_temperature
     } else if needs_retest(count.seedlings) {
       @retested == was.retested + [done] and @latest is :waiting
     } else {
@@ -130,11 +166,32 @@ pub spec fn Lot.has_gained_count(self, was: Lot, count: Count) -> Bool {
     }
 }
 
+// Whether all that has changed is that the growing test is marked with this temperature.
+pub spec fn Lot.has_gained_mark(self, was: Lot, degrees: Int) -> Bool {
+  :growing(tray) = was.latest else return false
+  @method == was.method
+    and @retested == was.retested
+    and @latest == :growing(Growing { ..tray, wrong_temperature: degrees })
+    and @method.is_further(degrees, tray.wrong_temperature)
+}
+
 pub fn Lot.record_placing(edit self, placed_at: Moment) {
   require @latest is :waiting
   claim @has_gained_placing(old self, placed_at)
 
   @latest = :growing(Growing { placed_at })
+}
+
+pub fn Lot.needs_mark(self, degrees: Int) -> Bool {
+  @latest is :growing(tray) and @method.is_further(degrees, tray.wrong_temperature)
+}
+
+pub fn Lot.mark(edit self, degrees: Int) {
+  require @needs_mark(degrees)
+  claim @has_gained_mark(old self, degrees)
+
+  :growing(tray) = @latest else panic("only a growing tray is marked")
+  @latest = :growing(Growing { ..tray, wrong_temperature: degrees })
 }
 
 // After a final count that's out of tolerance, the latest test is a retest that's waiting.
@@ -156,5 +213,10 @@ pub fn Lot.record_count(edit self, count: Count) {
 fn Growing.finish(self, final_count: Count) -> Finished {
   claim result.final_count == final_count
 
-  Finished { placed_at: @placed_at, early_counts: @counts, final_count }
+  Finished {
+    placed_at: @placed_at,
+    early_counts: @counts,
+    final_count,
+    wrong_temperature: @wrong_temperature,
+  }
 }

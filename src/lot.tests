@@ -52,3 +52,8 @@ test "a count day far in the future never comes early" {
   far = Method { ..method, count_days: [Int.max_value()] }
   expect Growing { placed_at: day(0) }.next_count_at(far) > day(1_000_000)
 }
+
+test "any two temperatures can be compared, however far apart" {
+  coldest = Method { ..method, temperature: Int.min_value() }
+  expect coldest.is_further(Int.max_value(), 0) and not coldest.is_further(0, Int.max_value())
+}

@@ -6,6 +6,7 @@ import server/scenarios {
   CommandResult, HostProcess, check_all_or_nothing, check_concurrent, main_host, read_file,
   run_command, start_command, wait, write_file,
 }
+import ./book { Shelf }
 import ./fake_robot { Arm, FakeRobot, Placed, Unreliable }
 import ./robot { Robot }
 import ./viability
@@ -217,8 +218,14 @@ test "a tray that's taken out by hand still has its shelf when it's put back" wi
     running = start_command(run_to_end)
     wait(25h)
     placed = Robot.trays.swap_remove("oat/1") else panic("oat has been placed")
-    (temperature, warning) =
-      each((20, ""), (25, "germinate: rye has to wait, since no chamber is at 20 °C\n"))
+    (temperature, warning): (Int, Text) = each(
+      (20, ""),
+      (
+        25,
+        "germinate: the chamber of oat/1 is at 25 °C, and not 20 °C\n"
+          + "germinate: rye has to wait, since no chamber is at 20 °C\n",
+      ),
+    )
 
     Robot.temperatures["A1"] = temperature
     wait(48h)
@@ -373,15 +380,15 @@ test "each call that the robot refuses is logged, and tried again" with scenario
   with_tool(() => {
     jammed = glue.LibraryError { message: "jammed" }
     Robot.now.answer_next(:failed(jammed))
-    Robot.shelves.answer_next(:failed(jammed))
+    for _ in 0..2 { Robot.shelves.answer_next(:failed(jammed)) }  // A round lists them twice.
     Robot.held_trays.answer_next(:failed(jammed))
     Robot.place.answer_next(:failed(jammed))
     Robot.count.answer_next(:failed(jammed))
     Robot.remove.answer_next(:failed(jammed))
     _ = run_command("add oat -t 20 -d 7")
     expect finish_lots().stderr().lines() == [
-      "germinate: couldn't read the robot's clock: jammed",
       "germinate: couldn't list the shelves: jammed",
+      "germinate: couldn't read the robot's clock: jammed",
       "germinate: couldn't list the trays: jammed",
       "germinate: couldn't place oat/1 on A1: jammed",
       "germinate: couldn't count oat/1: jammed",
@@ -573,5 +580,66 @@ test "a test is marked with the furthest temperature that was listed while it gr
       "rye/1 accepted: spread 0 is within 9 for a mean of 90%",
       "pea/1 accepted: spread 0 is within 9 for a mean of 90%",
     ]
+  })
+}
+
+// Leaves oat/1 on A1 at 45 °C, with its final count due.
+fn overheat_oat() {
+  _ = run_command("add oat -t 20 -d 7")
+  _ = run_for("lab", 1h)
+  Robot.temperatures["A1"] = 45
+  wait(168h)
+}
+
+test "a list that fails, or lacks the shelf, marks nothing and holds up no count" with scenarios {
+  with_tool(() => {
+    overheat_oat()
+    Robot.shelves.answer_next(each(:timed_out, :ok([])))
+    expect run_for("lab", 1h).stdout().contains("counted oat/1")
+    expect statuses()["oat/1"] == "accepted: spread 0 is within 12 for a mean of 90%"
+  })
+}
+
+test "a chamber is checked even if the robot's other calls fail" with scenarios {
+  with_tool(() => {
+    overheat_oat()
+    Robot.now.answer_next(:timed_out)
+    Robot.held_trays.answer_next(:timed_out)
+
+    // These are the round's two lists, of which one has the shelf three times.
+    (first, second): (List<Int>, List<Int>) = each(([45], []), ([], [45]), ([20, 45, 30], []))
+    for answer in [first, second] {
+      Robot.shelves.answer_next(:ok(answer.map(temperature => Shelf {
+        name: "A1",
+        temperature,
+        tray: "oat/1",
+      })))
+    }
+
+    _ = run_for("lab", 1h)
+    expect statuses()["oat/1"].ends_with("UTC (chamber was at 45 °C)")
+  })
+}
+
+test "after a kill, a power cut or a bad disk, no mark is lost" with scenarios {
+  set_time_limit(120s)
+  with_tool(() => {
+    overheat_oat()
+    var logged = ""
+    simulate(() => {
+      running = start_command(run_to_end)
+      _ = running.wait_for_exit(24h * 1000)
+      logged = running.stderr()
+    })
+
+    // A count goes ahead after a list that fails, and then nothing has been seen.
+    was_counted = statuses()["oat/1"].starts_with("accepted")
+    was_seen =
+      logged.contains("45 °C") or was_counted and not logged.contains("couldn't list the shelves")
+    Robot.temperatures["A1"] = 20
+    _ = finish_lots()
+    if was_seen {
+      expect statuses()["oat/1"].ends_with(" (chamber was at 45 °C)")
+    }
   })
 }

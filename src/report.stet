@@ -19,7 +19,8 @@ pub fn of(book: Book) -> Text {
       :growing(growing) => [
         growing.counts.last().map(count => list_counts(count.seedlings)) else "",
         "",
-        "growing, next count at {minute(growing.next_count_at(lot.method))}",
+        "growing, next count at {minute(growing.next_count_at(lot.method))}"
+          + chamber_mark(growing.wrong_temperature),
       ]
       :finished(done) => result_cells(done, lot.method)
     }
@@ -41,7 +42,15 @@ fn result_cells(done: Finished, method: Method) -> List<Text> {
 
   // The mean of a rejected test is no result, so it's kept out of that column.
   viability = if needs_retest(seedlings) { "" } else { "{mean(seedlings)}%" }
-  [list_counts(seedlings), viability, "{verdict(seedlings)}{late}"]
+  [
+    list_counts(seedlings),
+    viability,
+    "{verdict(seedlings)}{late}{chamber_mark(done.wrong_temperature)}",
+  ]
+}
+
+fn chamber_mark(wrong_temperature: Int?) -> Text {
+  if wrong_temperature is some(degrees) { " (chamber was at {degrees} °C)" } else { "" }
 }
 
 pub fn verdict(seedlings: Seedlings) -> Text {

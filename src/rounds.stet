@@ -1,4 +1,5 @@
-// Tends the chambers in rounds: count what's due, remove what's finished, and place what's waiting.
+// Tends the chambers in rounds: check their temperatures, count what's due, remove what's finished,
+// and place what's waiting.
 //
 // Each step is saved as it's done. One that goes wrong leaves the book as it was, so the next round
 // tries it again.
@@ -15,7 +16,8 @@ import ./robot { Robot, Session }
 type Warnings { last_round: Set<Text> = Set(), this_round: Set<Text> = Set() }
 
 fn Warnings.add(edit self, message: Str) {
-  if not @last_round.has(message) { Log.line("germinate: {system.unquoted_line(message)}") }
+  is_new = not @last_round.has(message) and not @this_round.has(message)
+  if is_new { Log.line("germinate: {system.unquoted_line(message)}") }
   @this_round.add(message)
 }
 
@@ -35,6 +37,44 @@ pub fn run(lab: Path, session: Session, pause: Duration, until_done: Bool) {
   }
 }
 
+// Every list is checked for temperatures, whatever it's wanted for.
+fn list_shelves(lab: Path, book: Book, session: Session, edit warnings: Warnings) -> List<Shelf>? {
+  claim before Book.record_temperatures(_, given) {
+    last chambers.shelves returned seen and given == seen
+  }
+
+  claim if succeeds {
+    after chambers.shelves returned seen {
+      book.has_marks_for(seen) or any book_file.change returned saved { saved.has_marks_for(seen) }
+    }
+  }
+
+  seen = chambers.shelves(session) catch Trouble(e) {
+    warnings.add("couldn't list the shelves: {e.reason}")
+    return none
+  }
+
+  check_temperatures(lab, book, seen, edit warnings)
+  seen
+}
+
+fn check_temperatures(lab: Path, book: Book, seen: [Shelf], edit warnings: Warnings) {
+  // The marks are saved, unless the book already had them or the run stops.
+  claim if succeeds {
+    book.has_marks_for(seen) or any book_file.change returned saved { saved.has_marks_for(seen) }
+  }
+
+  if seen.any(shelf => book.needs_mark(shelf)) {
+    _ = book_file.change(lab, (edit latest) => latest.record_temperatures(seen))
+  }
+
+  for shelf in seen {
+    tray = book.tray_at_wrong_temperature(shelf) else continue
+    wanted = book.lot_of(tray).method.temperature
+    warnings.add("the chamber of {tray.label()} is at {shelf.temperature} °C, and not {wanted} °C")
+  }
+}
+
 fn count_due_trays(lab: Path, session: Session, edit warnings: Warnings) {
   // A tray is counted by its own lot's method, and that count is recorded for it and no other.
   claim before chambers.count(_, tray, method) {
@@ -45,6 +85,9 @@ fn count_due_trays(lab: Path, session: Session, edit warnings: Warnings) {
     last chambers.count(_, counted, _) returned taken and counted == tray and taken == count
   }
 
+  // No tray is counted until the chambers have been checked.
+  claim before chambers.count { list_shelves returned _ }
+
   // Each count that's taken gets saved, unless the run stops.
   claim if succeeds {
     after chambers.count(_, tray, _) returned count {
@@ -52,11 +95,12 @@ fn count_due_trays(lab: Path, session: Session, edit warnings: Warnings) {
     }
   }
 
+  book = book_file.load(lab)
+  _ = list_shelves(lab, book, session, edit warnings)
   now = chambers.now(session) catch Trouble(e) {
     return warnings.add("couldn't read the robot's clock: {e.reason}")
   }
 
-  book = book_file.load(lab)
   for _, tray in book.shelves {
     if not book.is_count_due(tray, now) { continue }
     count = chambers.count(session, tray, book.lot_of(tray).method) catch Trouble(e) {
@@ -137,6 +181,10 @@ fn place_waiting_trays(lab: Path, session: Session, edit warnings: Warnings) {
       and labels == held
   }
 
+  claim before Book.record_temperatures(_, given) {
+    last chambers.shelves returned seen and given == seen
+  }
+
   // A tray's days are counted from when the robot says that it was placed.
   claim before Book.record_placing(_, tray, placed_at) {
     last chambers.place(_, placed, _, _) returned at and placed == tray and at == placed_at
@@ -149,10 +197,7 @@ fn place_waiting_trays(lab: Path, session: Session, edit warnings: Warnings) {
     }
   }
 
-  seen = chambers.shelves(session) catch Trouble(e) {
-    return warnings.add("couldn't list the shelves: {e.reason}")
-  }
-
+  seen = list_shelves(lab, book_file.load(lab), session, edit warnings) else return
   held = chambers.held_trays(session) catch Trouble(e) {
     return warnings.add("couldn't list the trays: {e.reason}")
   }
@@ -161,6 +206,9 @@ fn place_waiting_trays(lab: Path, session: Session, edit warnings: Warnings) {
   warn_of_missing_chambers(book, seen, edit warnings)
   for shelf, tray in book.shelves {
     invariant last assign_shelves returned saved and identical(saved, book)
+    invariant after chambers.place(_, done, _, _) returned _ {
+      any book_file.change returned saved { saved.was_placed(done) }
+    }
 
     if not book.is_waiting(tray) { continue }
     placed_at = chambers.place(session, tray, shelf, book.lot_of(tray).method) catch Trouble(e) {
@@ -169,8 +217,12 @@ fn place_waiting_trays(lab: Path, session: Session, edit warnings: Warnings) {
     }
 
     // allow(slow-guard): looking for the tray's shelf costs far less than saving the book
-    _ = book_file.change(lab, (edit latest) => latest.record_placing(tray, placed_at))
+    placed = book_file.change(lab, (edit latest) => latest.record_placing(tray, placed_at))
+    prove placed.was_placed(tray)
     announce(placed_at, "placed {tray.label()} on {shelf}")
+
+    // If an earlier placing gave no answer, the tray was already growing when its shelf was listed.
+    check_temperatures(lab, placed, seen, edit warnings)
   }
 }
 
