@@ -643,3 +643,17 @@ test "after a kill, a power cut or a bad disk, no mark is lost" with scenarios {
     }
   })
 }
+
+test "a count that falls is marked, but only in the report" with scenarios {
+  with_tool(() => {
+    Robot.counts["rye/1"] = [80, 82]
+    _ = run_command("add rye -t 20 -d 4 -d 7 -r 2")
+    running = start_command(run_to_end)
+    wait(24h * 5)
+    Robot.counts["rye/1"] = [0, 0]
+    expect running.wait_for_exit(24h * 3) == 0
+    verdict = "accepted: spread 0 is within 4 for a mean of 0%"
+    expect running.stdout().ends_with("counted rye/1: 0 0, {verdict}\n")
+    expect statuses()["rye/1"] == "{verdict} (count fell from 80 82)"
+  })
+}
