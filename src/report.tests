@@ -1,5 +1,6 @@
 import ./book { Shelf }
 import ./lot { Count }
+import ./viability { Percent }
 
 fn day(number: Int) -> Moment { Moment.epoch() + 24h * number }
 
@@ -28,4 +29,57 @@ test "each test has a row, and only an accepted one gives a viability" {
     "oat  2            80 83      82%        accepted: spread 3 is within 12 for a mean of 82% (counted late, on day 9)",
     "rye  1     A2     55 57                 growing, next count at 1970-01-09 01:30 UTC",
   ]
+}
+
+// With few values, counts are often equal, and some are far enough apart for a retest.
+table Level | seedlings: Int {
+  low       | 60
+  middle    | 79
+  high      | 80
+}
+
+type EarlyCounts = List<[Level; 3]> where it.size <= 4
+
+fn counted(at: Moment, levels: [Level; 3]) -> Count {
+  Count { at, seedlings: levels.map(level => Percent(level.seedlings)) }
+}
+
+test "a test has the marks that it's earned, in order, and nothing else in its row changes" (
+  early: EarlyCounts,
+  last: [Level; 3],
+  is_late: Bool,
+  was_hot: Bool,
+) {
+  var book = Book.new()
+  book.add("oat", Method { temperature: 20, replicates: 3, count_days: [1, 2, 3, 4, 7] })
+  tray = Tray { lot: "oat", test_number: 1 }
+  shelf = Shelf { name: "A1", temperature: 20, tray: none }
+  book.assign_shelves([shelf])
+  book.record_placing(tray, day(0))
+  var plain = copy book
+  plain.record_count(tray, counted(day(7), last))
+
+  var fell = ""
+  for index, levels in early {
+    book.record_count(tray, counted(day(index + 1), levels))
+    for replicate in 0..3 {
+      if last[replicate].seedlings < levels[replicate].seedlings {
+        fell =
+          " (count fell from {levels[0].seedlings} {levels[1].seedlings} {levels[2].seedlings})"
+      }
+    }
+  }
+
+  if was_hot {
+    book.record_temperatures([Shelf { ..shelf, temperature: 45 }])
+  }
+
+  expect not of(book).contains("fell")
+  book.record_count(tray, counted(day(if is_late { 9 } else { 7 }), last))
+
+  var rows = of(plain).lines().map(row => "{row}")
+  if is_late { rows[1] += " (counted late, on day 9)" }
+  if was_hot { rows[1] += " (chamber was at 45 °C)" }
+  rows[1] += fell
+  expect of(book) == rows.join("\n") + "\n"
 }
