@@ -4,7 +4,6 @@
 They keep the numbers that the owner knows them by.
 - **4. Does a retest replace its original?** Here it does: it's judged alone, and a lot's viability is that of its first test within tolerance. ISTA's rules would compare the two tests and average them.
 - **6. What's fit for sale?** SPEC.md gives no minimum, so the tool reports viability and leaves the verdict to the lab.
-- **7. Should a doubtful test be flagged or repeated?** It's accepted with no warning if its count fell from `80 82` to `0 0`. One that's counted on day 60 for day 7 is accepted too, and only marked as late. SPEC.md books retests for the spread alone.
 - **9. Should a test be withdrawn or restarted by a command?** There's none, so a lot that's entered wrongly stays, and `-d 4 7` enters a lot named `7`. A tray that's lost, that's moved by hand before its placing is recorded, or whose shelf is listed but always refused, is tried for ever, with a warning. `--until-done` then never ends.
 
 ## Rules that must always hold
@@ -15,7 +14,7 @@ They keep the numbers that the owner knows them by.
 5. No count is recorded that has more seedlings than seeds, or another number of replicates than its method, and no final count is taken early.
 6. A crash, of the robot's library or of the tool, loses no lot and no recorded count, and the work carries on.
 7. A lab never counts or removes another lab's tray, unless someone has handed the robot over.
-8. A test is marked exactly when its chamber was seen at the wrong temperature while it grew, and no crash or later round loses a mark.
+8. A test is marked exactly when its chamber was seen at the wrong temperature while it grew, or its final count fell, and no crash or later round loses a mark.
 9. A mark never changes a viability, or whether a retest is booked.
 
 ## Other rules

@@ -32,6 +32,7 @@ In a lab, leave `run --robot DIR` running, and use `add` and `report` beside it.
 A test's status ends with any of these, in this order. They're for the lab to judge, and change no viability and no retest.
 - `(counted late, on day 9)`: the final count was a day or more late.
 - `(chamber was at 45 °C)`: the robot listed the growing tray's shelf at another temperature than the method's. `run` checks that each round, before it counts, and warns too. Of several temperatures, this is the furthest from the method's, and on a tie the first seen. An unlisted shelf or a failed list marks nothing, and a retest starts unmarked.
+- `(count fell from 80 82)`: some replicate's final count is lower than it was at an earlier count. This is the latest such count.
 
 ### A robot belongs to one lab
 That's the first lab that's run on it, and `run` for any other exits with 1 and moves nothing. The robot's folder has an owner.txt, with the lab's real path and the random id from the lab's id.txt, and both have to match.

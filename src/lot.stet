@@ -57,6 +57,31 @@ pub spec fn Finished.ran_its_course(self, method: Method) -> Bool {
   every day in method.count_days { @placed_at + 24h * day <= @final_count.at }
 }
 
+// Returns the latest early count in which some replicate had more seedlings than at the end.
+pub fn Finished.fell_from(self) -> Count? {
+  claim (result is none) == every count in @early_counts { not @ended_below(count) }
+  claim if result is some(count) {
+    @ended_below(count) and any at, same in @early_counts {
+      same == count
+        and every later in at + 1..@early_counts.size { not @ended_below(@early_counts[later]) }
+    }
+  }
+
+  for count in reverse @early_counts {
+    for replicate, seedlings in @final_count.seedlings {
+      if seedlings < count.seedlings[replicate] { return count }
+    }
+  }
+
+  none
+}
+
+spec fn Finished.ended_below(self, count: Count) -> Bool {
+  any at, seedlings in @final_count.seedlings {
+    count.seedlings.get(at) is some(earlier) and seedlings < earlier
+  }
+}
+
 // Days are counted in whole periods of 24 hours, so a tray that's placed late at night gets as long
 // as any other.
 fn due_at(placed_at: Moment, day: Day) -> Moment { placed_at + 24h * day }

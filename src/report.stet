@@ -39,14 +39,12 @@ fn result_cells(done: Finished, method: Method) -> List<Text> {
   seedlings = done.final_count.seedlings
   day = (done.final_count.at - done.placed_at).seconds() / 24h.seconds()
   late = if day > method.final_day() { " (counted late, on day {day})" } else { "" }
+  chamber = chamber_mark(done.wrong_temperature)
+  fell = done.fell_from().map(count => " (count fell from {list_counts(count.seedlings)})") else ""
 
   // The mean of a rejected test is no result, so it's kept out of that column.
   viability = if needs_retest(seedlings) { "" } else { "{mean(seedlings)}%" }
-  [
-    list_counts(seedlings),
-    viability,
-    "{verdict(seedlings)}{late}{chamber_mark(done.wrong_temperature)}",
-  ]
+  [list_counts(seedlings), viability, "{verdict(seedlings)}{late}{chamber}{fell}"]
 }
 
 fn chamber_mark(wrong_temperature: Int?) -> Text {
