@@ -657,3 +657,13 @@ test "a count that falls is marked, but only in the report" with scenarios {
     expect statuses()["rye/1"] == "{verdict} (count fell from 80 82)"
   })
 }
+
+test "a mistyped folder isn't taken for a new one" with scenarios {
+  with_tool(() => {
+    _ = run_command("add oat -t 20 -d 7")
+    (command, folder) = each(("run --robot robto", "robto"), ("--lab typo report", "typo"))
+    expect run_command(command)
+      == CommandResult { exit_code: 1, stderr: "germinate: there's no folder named {folder}\n" }
+    expect Robot.ever_placed.is_empty()
+  })
+}
