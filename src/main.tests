@@ -667,3 +667,32 @@ test "a mistyped folder isn't taken for a new one" with scenarios {
     expect Robot.ever_placed.is_empty()
   })
 }
+
+fn names_on_disk() -> List<Text> {
+  main_host().run_function(() => io.walk(".", _ => true).map(entry => entry.name))
+}
+
+test "only add and run make a folder, and only a lab's" with scenarios {
+  with_tool(() => {
+    _ = run_command("add oat -t 20 -d 7")
+    write_file("robot/setup.json", "\{}")
+    write_file("file", "")
+    main_host().run_function(() => file_details.make_symlink("gone", "broken"))
+    before = names_on_disk()
+
+    missing = each("new", "new/", "new/er", "lab/new", "file", "file/new", "broken")
+    command = each(
+      "--lab {missing} report",
+      "run --robot {missing} --until-done",
+      "--lab fresh run --robot {missing} --until-done",
+      "--lab {missing} run --robot {missing} --until-done",
+    )
+
+    result = run_command(command)
+    expect result.exit_code == 1 and result.stdout == "" and result.stderr.contains(missing)
+    expect names_on_disk() == before and Robot.open never called
+
+    making = each("add oat -t 20 -d 7", "run --robot robot --until-done")
+    for then in [making, "report"] { expect run_command("--lab fresh/lab {then}").exit_code == 0 }
+  })
+}
