@@ -40,3 +40,4 @@ They keep the numbers that the owner knows them by.
 - A round lists the shelves before it counts and again before it places, and either list can mark a test. Every listing of a shelf counts, even one with no tray on it. The warning is logged when that temperature is first listed, and again if it comes back or `run` is restarted.
 - A test can be marked from the round that records its placing until its final count.
 - A list that hangs is like any other call that does, so counts wait until it has ended.
+- Once `run` has found the robot's folder, it starts itself again in the same process (src/robot_grant.stet says why). So `ps` lists it as `germinate run …`, and `top` as `exe`.

@@ -10,7 +10,7 @@ It puts each lot's tray on a free shelf at the right temperature, has it counted
 NOTES.md has the other rules, and the open questions.
 
 ## Running it
-`stet build` needs Python 3.11, and writes tmp/main, with tmp/main.foreign beside it. This rehearses two lots, on a clock that moves six hours each round:
+`stet build` needs Linux and Python 3.11, and writes tmp/main, with tmp/main.foreign beside it. This rehearses two lots, on a clock that moves six hours each round:
 
     mkdir -p tmp/demo/robot && cd tmp/demo
     echo '{"clock": {"start": "2027-03-01T09:00:00Z", "step_hours": 6},
@@ -26,7 +26,7 @@ The report is:
     oat  2            89 93 92 92  92%        accepted: spread 4 is within 11 for a mean of 92%
     rye  1            59 64 59 59  60%        accepted: spread 5 is within 19 for a mean of 60%
 
-In a lab, leave `run --robot DIR` running, and use `add` and `report` beside it. It can be stopped and started at any time, and a second `run` for the same lab or robot is refused. The records are in lab/book.json, or the folder that `--lab` names. The exit code is 2 for a wrong command line, and 1 for a command that's refused or fails. The top of robot/labrobot.py lists the stand-in's settings.
+In a lab, leave `run --robot DIR` running, and use `add` and `report` beside it. It can be stopped and started at any time, and a second `run` for the same lab or robot is refused. The records are in lab/book.json, or the folder that `--lab` names. `add` and `run` create a lab's folder, but `report` refuses one that doesn't exist, as `run` does a robot's. The exit code is 2 for a wrong command line, and 1 for a command that's refused or fails. The top of robot/labrobot.py lists the stand-in's settings.
 
 ### Marks
 A test's status ends with any of these, in this order. They're for the lab to judge, and change no viability and no retest.

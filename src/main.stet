@@ -3,6 +3,7 @@ import error
 import grants
 import io
 import reopen
+import settings
 import ./book { Book, LotExists, LotName }
 import ./book_file
 import ./chambers { Trouble }
@@ -10,6 +11,7 @@ import ./lot { CountDays, Method }
 import ./owner
 import ./report
 import ./robot { Robot, Session }
+import ./robot_grant
 import ./rounds
 import ./viability { Replicates }
 
@@ -72,6 +74,11 @@ MethodOptions is cli.Cli {
 
 RunOptions is cli.Cli { robot as "--robot DIR", pause as "--every TIME" }
 
+// A mistyped name mustn't pass for a lab with no lots, or a robot with no trays.
+fn require_folder(folder: Path) {
+  if io.stat(folder)?.kind != :folder { fail error.other("there's no folder named {folder}") }
+}
+
 // Adds all of the lots, or none.
 fn add_lots(lab: Path, names: LotNames, options: MethodOptions) {
   MethodOptions { temperature, replicates, count_days } = options
@@ -85,34 +92,41 @@ fn add_lots(lab: Path, names: LotNames, options: MethodOptions) {
 }
 
 // A run has both its lab and its robot to itself, since it acts on what it last saw of each.
-fn run_robot(lab: Path, robot_folder: Path, pause: Duration, until_done: Bool) {
+fn run_robot(lab: Path, options: RunOptions) {
   // The robot gets no call unless it belongs to this lab.
-  claim before Session.open { owner.take_robot(lab, robot_folder) returned _ }
+  claim before Session.open { owner.take_robot(lab, options.robot.path()) returned _ }
+
+  robot_folder = options.robot.path()
+  require_folder(robot_folder)
+  robot_grant.restart_with_grant(options.robot.setting())
 
   io.make_folders(lab)
   _lab_lock = io.lock("{lab}/run.lock", 0s) catch io.Error { reason: :busy, .. } {
     fail error.other("the robot is already being run for this lab")
   }
 
-  io.make_folders(robot_folder)
   _robot_lock = io.lock("{robot_folder}/", 0s) catch io.Error { reason: :busy, .. } {
     fail error.other("the robot is already being run for another lab")
   }
 
   owner.take_robot(lab, robot_folder)
-  session = reopen.after_crash(() => Session.open(grants.writable(robot_folder)))
+  granted = settings.path("GERMINATE_GRANTED_FOLDER") else panic("run has set this for itself")
+  session = reopen.after_crash(() => Session.open(grants.writable(granted)))
   chambers.connect(session) catch Trouble(e) {
     fail error.other("couldn't open a session to the chambers: {e.reason}")
   }
 
-  rounds.run(lab, session, pause, until_done)
+  rounds.run(lab, session, options.pause, options.until_done)
 }
 
 fn perform(lab: Path, command: Command) {
   match command {
     :add(names, options) => add_lots(lab, names, options)
-    :run(options) => run_robot(lab, options.robot.path(), options.pause, options.until_done)
-    :report => io.write_stdout(report.of(book_file.load(lab)))
+    :run(options) => run_robot(lab, options)
+    :report => {
+      require_folder(lab)
+      io.write_stdout(report.of(book_file.load(lab)))
+    }
   }
 }
 

@@ -15,7 +15,16 @@ with Robot = FakeRobot {}
 
 const run_to_end = "run --robot robot --every 6h --until-done"
 
-fn with_tool(scene: fn()) { scenarios.run(main, autostart: false, scene) }
+// A scene can't replace a process, so a run begins at its second start. The scripts have both.
+fn with_tool(scene: fn()) {
+  scenarios.run(
+    main,
+    autostart: false,
+    settings: ["GERMINATE_GRANTED_FOLDER=robot"],
+    files: [("robot/setup.json", `{}`)],
+    scene,
+  )
+}
 
 // `run_command` would give up after a day.
 fn finish_lots() -> HostProcess {
@@ -48,6 +57,7 @@ test "lots that are entered wait for the robot" with scenarios {
       "rye    1                                  waiting to be placed at 20 °C",
       "maize  1                                  waiting to be placed at 25 °C",
     ]
+    _ = run_command("--lab other {run_to_end}")
     expect run_command("--lab other report").stdout.lines().size == 1
   })
 }
@@ -88,10 +98,11 @@ test "whatever fails, all of the lots are entered or none" with scenarios {
 
 test "two technicians can enter lots at once" with scenarios {
   with_tool(() => {
-    check_concurrent(
-      "add oat -t 20 -d 7",
-      each("add rye -t 25 -d 4", "add oat -t 25 -d 4", "report"),
-    )
+    second = each("add rye -t 25 -d 4", "add oat -t 25 -d 4", "report")
+
+    // A new lab's folder is made before its first lot is saved, and a report may come in between.
+    if second == "report" { main_host().run_function(() => io.make_folders("lab")) }
+    check_concurrent("add oat -t 20 -d 7", second)
   })
 }
 
@@ -159,13 +170,15 @@ test "lots can be entered while the robot runs, but it can't be run twice" with 
 
 test "a run gets a session exactly when no other has its lab or its robot" with scenarios {
   with_tool(() => {
+    write_file("spare/setup.json", `{}`)
     _ = start_command("run --robot robot")
     wait(1m)
     (lab, is_same_lab) = each(("lab", true), ("./lab/", true), ("other", false), ("robot", false))
     (robot, is_same_robot) =
       each(("robot", true), ("./robot/", true), ("lab/../robot", true), ("spare", false))
 
-    second = run_command("--lab {lab} run --robot {robot} --until-done")
+    second =
+      run_command("GERMINATE_GRANTED_FOLDER={robot} --lab {lab} run --robot {robot} --until-done")
     is_refused = is_same_lab or is_same_robot
     expect Robot.open.calls.size == if is_refused { 1 } else { 2 }
     expect second.exit_code == if is_refused { 1 } else { 0 }
@@ -675,7 +688,6 @@ fn names_on_disk() -> List<Text> {
 test "only add and run make a folder, and only a lab's" with scenarios {
   with_tool(() => {
     _ = run_command("add oat -t 20 -d 7")
-    write_file("robot/setup.json", "\{}")
     write_file("file", "")
     main_host().run_function(() => file_details.make_symlink("gone", "broken"))
     before = names_on_disk()
