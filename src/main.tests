@@ -174,8 +174,13 @@ test "a run gets a session exactly when no other has its lab or its robot" with 
     _ = start_command("run --robot robot")
     wait(1m)
     (lab, is_same_lab) = each(("lab", true), ("./lab/", true), ("other", false), ("robot", false))
-    (robot, is_same_robot) =
-      each(("robot", true), ("./robot/", true), ("lab/../robot", true), ("spare", false))
+    (robot, is_same_robot) = each(
+      ("robot", true),
+      ("./robot/", true),
+      ("robot/.", true),
+      ("lab/../robot", true),
+      ("spare", false),
+    )
 
     second =
       run_command("GERMINATE_GRANTED_FOLDER={robot} --lab {lab} run --robot {robot} --until-done")
