@@ -105,7 +105,7 @@ fn run_robot(lab: Path, options: RunOptions) {
     fail error.other("the robot is already being run for this lab")
   }
 
-  _robot_lock = io.lock("{robot_folder}/", 0s) catch io.Error { reason: :busy, .. } {
+  _robot_lock = io.lock(robot_folder, 0s) catch io.Error { reason: :busy, .. } {
     fail error.other("the robot is already being run for another lab")
   }
 
