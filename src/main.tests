@@ -713,3 +713,13 @@ test "only add and run make a folder, and only a lab's" with scenarios {
     for then in [making, "report"] { expect run_command("--lab fresh/lab {then}").exit_code == 0 }
   })
 }
+
+test "a slip in add doesn't become a lot" with scenarios {
+  with_tool(() => {
+    expect refusal("add oat -t 20 -d 4 7").contains("repeat -d")
+    expect refusal("add rye 'oat ' -t 20 -d 7").contains("white space")
+    expect refusal("add rye 'o\nat' -t 20 -d 7").contains("control character")
+    expect read_file("lab/book.json") is none
+    expect run_command("add 1042 -t 20 -d 7") == CommandResult {}
+  })
+}
