@@ -723,3 +723,84 @@ test "a slip in add doesn't become a lot" with scenarios {
     expect run_command("add 1042 -t 20 -d 7") == CommandResult {}
   })
 }
+
+// Something that may come next on add's command line.
+table Piece       | words: Str | is_day: Bool = false {
+  short_day       | "-d 4"     | true
+  long_day        | "--day 4"  | true
+  joined_day      | "-d4"      | true
+  joined_long_day | "--day=4"  | true
+  temperature     | "-t 20"
+  replicates      | "-r2"
+  lab             | "--lab lab"
+  digits          | "10"
+  digits_and_more | "10a"
+  negative        | "-10"
+  letters         | "d"
+}
+
+type Pieces = List<Piece> where it.size <= 6
+
+test "add is refused exactly when a name of digits comes straight after a day" (pieces: Pieces)
+    with scenarios {
+  with_tool(() => {
+    var command = "add -d 7 oat -t 20", labels: List<Text> = ["oat/1"], has_slip = false
+    for at, piece in pieces {
+      if piece is :digits and at > 0 and pieces[at - 1].is_day { has_slip = true }
+      command += " {piece.words}"
+      if piece is :digits | :digits_and_more | :negative | :letters {
+        command += "{at}"
+        labels.push("{piece.words}{at}/1")
+      }
+    }
+
+    // Everything after -- is a name, whatever it looks like.
+    result = run_command("{command} -- 1 -d 2 3")
+    if has_slip {
+      expect result.exit_code == 2 and result.stderr.contains("repeat -d")
+      expect read_file("lab/book.json") is none
+    } else {
+      expect result == CommandResult {}
+      expect statuses().keys() == labels + ["1/1", "-d/1", "2/1", "3/1"]
+    }
+  })
+}
+
+table Glyph      | text: Str  | is_space: Bool = false | is_control: Bool = false {
+  letter         | "a"
+  accented       | "é"
+  joiner         | "\u{200d}"
+  space          | " "        | true
+  no_break_space | "\u{a0}"   | true
+  wide_space     | "\u{3000}" | true
+  tab            | "\t"       | true                   | true
+  line_feed      | "\n"       | true                   | true
+  line_separator | "\u{2028}" | true                   | true
+  escape         | "\u{1b}"   | false                  | true
+  delete         | "\u{7f}"   | false                  | true
+  high_control   | "\u{9b}"   | false                  | true
+}
+
+test "a name is refused exactly when it has space at an end, or a control character"
+    with scenarios {
+  with_tool(() => {
+    glyph = each(Glyph.all)
+    (before, after) = each(("", "t"), ("o", "t"), ("o", ""))
+    name = "{before}{glyph.text}{after}"
+    is_refused = glyph.is_control or glyph.is_space and (before == "" or after == "")
+    expect run_command("add rye '{name}' -t 20 -d 7").exit_code == if is_refused { 2 } else { 0 }
+    expect (read_file("lab/book.json") is none) == is_refused
+  })
+}
+
+test "records that have such names still open and run" with scenarios {
+  with_tool(() => {
+    _ = run_command("add first second 7 -t 20 -d 7")
+    saved = read_file("lab/book.json") else panic("the lots have been entered")
+    write_file("lab/book.json", saved.replace("first", "oat ").replace("second", `o\nat`))
+    expect run_command("add oat -t 20 -d 7") == CommandResult {}
+    _ = finish_lots()
+    expect Robot.ever_placed == ["oat /1", "o\nat/1", "7/1", "oat/1"]
+    expect run_command("report").stdout.count("accepted") == 4
+  })
+}
