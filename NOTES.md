@@ -4,7 +4,7 @@
 They keep the numbers that the owner knows them by.
 - **4. Does a retest replace its original?** Here it does: it's judged alone, and a lot's viability is that of its first test within tolerance. ISTA's rules would compare the two tests and average them.
 - **6. What's fit for sale?** SPEC.md gives no minimum, so the tool reports viability and leaves the verdict to the lab.
-- **9. Should a test be withdrawn or restarted by a command?** There's none, so a lot that's entered wrongly stays, and `-d 4 7` enters a lot named `7`. A tray that's lost, that's moved by hand before its placing is recorded, or whose shelf is listed but always refused, is tried for ever, with a warning. `--until-done` then never ends.
+- **9. Should a test be withdrawn or restarted by a command?** There's none, so a lot that's entered wrongly stays. A tray that's lost, that's moved by hand before its placing is recorded, or whose shelf is listed but always refused, is tried for ever, with a warning. `--until-done` then never ends.
 
 ## Rules that must always hold
 1. Viability is the mean of the replicates' percentages, rounded half up to a whole percent.
@@ -24,6 +24,7 @@ They keep the numbers that the owner knows them by.
 - There's no last retest. One that's out of tolerance is retested too.
 - One tray has all of a test's replicates. Its label is the lot's name and the test's number, as in `oat/2`.
 - A lot's name can be entered only once, and a lot can't be changed or withdrawn. A command that repeats a name adds none of its lots. Names are compared exactly, so case and spaces count.
+- In a new name, white space is any of Unicode's, and so are control characters, along with its line and paragraph separators. Digits are 0 to 9. A name after `--` isn't straight after a day.
 - Waiting lots get shelves in the order that they were entered, so a retest goes before newer lots. A retest uses its original's method.
 - A lot waits, with a warning, until a chamber is at exactly its temperature. `--until-done` waits for it too.
 - Day N begins N times 24 hours after the tray was placed, by the robot's clock. Times are shown in UTC.

@@ -28,6 +28,8 @@ The report is:
 
 In a lab, leave `run --robot DIR` running, and use `add` and `report` beside it. It can be stopped and started at any time, and a second `run` for the same lab or robot is refused. The records are in lab/book.json, or the folder that `--lab` names. `add` and `run` create a lab's folder, but `report` refuses one that doesn't exist, as `run` does a robot's. The exit code is 2 for a wrong command line, and 1 for a command that's refused or fails. The top of robot/labrobot.py lists the stand-in's settings.
 
+`add` exits with 2, and adds nothing, if a name begins or ends with white space, has a control character, or is all digits and comes straight after a day. So write `-d 4 -d 7` for two days, and `add 1042 -t 20 -d 7` for a lot that's a number. Records that already have such names still open and run.
+
 ### Marks
 A test's status ends with any of these, in this order. They're for the lab to judge, and change no viability and no retest.
 - `(counted late, on day 9)`: the final count was a day or more late.

@@ -4,6 +4,7 @@ import grants
 import io
 import reopen
 import settings
+import unicode
 import ./book { Book, LotExists, LotName }
 import ./book_file
 import ./chambers { Trouble }
@@ -48,7 +49,16 @@ type Command =
   | run(RunOptions)                     // have the robot place, count and remove the trays
   | report                              // list every test, with its progress or its result
 
-type LotNames = List<LotName> where it.size > 0
+type LotNames = List<NewName> where it.size > 0
+
+// LotName is looser, since records may have names from before these rules.
+type NewName = LotName
+  where unicode.trim(it) == it, "can't begin or end with white space",
+    not it.char_list().any(is_control), "can't have a control character, such as a line break"
+
+fn is_control(c: Char) -> Bool {
+  unicode.category(c) is :control | :line_separator | :paragraph_separator
+}
 
 data MethodOptions {
   temperature: Int,  // the chamber's temperature, in °C
@@ -73,6 +83,19 @@ MethodOptions is cli.Cli {
 }
 
 RunOptions is cli.Cli { robot as "--robot DIR", pause as "--every TIME" }
+
+// Finds the 7 in `-d 4 7`, which was parsed as a lot's name. The parsed options don't say what came
+// next to what, so this reads the words, where only an option can begin with -d or --day.
+fn digits_after_day(words: [Text]) -> Text? {
+  for at, word in words {
+    if word == "--" { break }
+    if not word.starts_with("-d") and not word.starts_with("--day") { continue }
+    next = try words.get(if word == "-d" or word == "--day" { at + 2 } else { at + 1 })
+    if next.bytes.all(byte => byte.is_digit()) { return next }
+  }
+
+  none
+}
 
 // A mistyped name mustn't pass for a lab with no lots, or a robot with no trays.
 fn require_folder(folder: Path) {
@@ -132,6 +155,15 @@ fn perform(lab: Path, command: Command) {
 
 fn main() -> u8 {
   options = cli.read<Options>("germinate") catch e { return cli.report(e) }
+  if digits_after_day(Env.args().map(word => "{word}")) is some(name) {
+    return cli.report(
+      cli.invalid(
+        "germinate",
+        "{name} follows a day: repeat -d for each day, or put a lot's name first",
+      )
+    )
+  }
+
   lab: Path = options.lab?.path() else "lab"
   perform(lab, options.command) catch e { return io.report(1, "germinate: {e}") }
   0
