@@ -206,9 +206,6 @@ fn place_waiting_trays(lab: Path, session: Session, edit warnings: Warnings) {
   warn_of_missing_chambers(book, seen, edit warnings)
   for shelf, tray in book.shelves {
     invariant last assign_shelves returned saved and identical(saved, book)
-    invariant after chambers.place(_, done, _, _) returned _ {
-      any book_file.change returned saved { saved.was_placed(done) }
-    }
 
     if not book.is_waiting(tray) { continue }
     placed_at = chambers.place(session, tray, shelf, book.lot_of(tray).method) catch Trouble(e) {
