@@ -429,6 +429,24 @@ test "a lab that was stopped before a placing doesn't get another lab's result" 
   })
 }
 
+test "of two labs that start at once, just one gets the robot, whatever fails" with scenarios {
+  set_time_limit(120s)
+  with_tool(() => {
+    labs = ["north", "south"]
+    for lab in labs { _ = run_command("--lab {lab} add {lab} -t 20 -d 1") }
+    simulate(() => {
+      runs =
+        labs.map(lab => start_command("--lab {lab} run --robot robot --every 24h --until-done"))
+      for running in runs { _ = running.wait_for_exit(24h * 1000) }
+    })
+
+    // Any lab that has placed a tray has to be the one that can go on.
+    owners =
+      labs.filter(lab => start_command("--lab {lab} {run_to_end}").wait_for_exit(24h * 10) == 0)
+    expect owners.size == 1 and Robot.ever_placed == ["{owners[0]}/1"]
+  })
+}
+
 type Side = north | south
 type Spelling = plain | dotted | roundabout | absolute | linked
 
