@@ -25,10 +25,7 @@ claim never uses chambers.remove except [rounds.remove_finished_trays]
 claim never uses Book.record_placing except [rounds.place_waiting_trays]
 claim never uses Book.record_count except [rounds.count_due_trays]
 
-claim never uses Book.record_temperatures except [
-  rounds.count_due_trays,
-  rounds.place_waiting_trays,
-]
+claim never uses Book.record_temperatures except [rounds.list_shelves, rounds.place_waiting_trays]
 
 claim never uses Book.record_removal except [rounds.remove_finished_trays]
 claim never uses Book.free_lost_shelves except [rounds.place_waiting_trays]

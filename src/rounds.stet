@@ -85,8 +85,11 @@ fn count_due_trays(lab: Path, session: Session, edit warnings: Warnings) {
     last chambers.count(_, counted, _) returned taken and counted == tray and taken == count
   }
 
-  // No tray is counted until the chambers have been checked.
+  // No tray is counted until the chambers have been checked, against the saved book.
   claim before chambers.count { list_shelves returned _ }
+  claim before list_shelves(_, given, _, _) {
+    last book_file.load returned book and identical(given, book)
+  }
 
   // Each count that's taken gets saved, unless the run stops.
   claim if succeeds {
@@ -181,8 +184,13 @@ fn place_waiting_trays(lab: Path, session: Session, edit warnings: Warnings) {
       and labels == held
   }
 
+  // Tests are marked by that list too.
   claim before Book.record_temperatures(_, given) {
     last chambers.shelves returned seen and given == seen
+  }
+
+  claim before list_shelves(_, given, _, _) {
+    last book_file.load returned book and identical(given, book)
   }
 
   // A tray's days are counted from when the robot says that it was placed.
