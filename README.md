@@ -60,6 +60,12 @@ That's the first lab that's run on it, and `run` for any other exits with 1 and 
 - The robot isn't told to place a retest until the saved records have its original's final count, dated on or after the last day and out of tolerance.
 - It isn't told to place a tray that's recorded as placed, or to remove one that has no final count.
 
+**Marks**
+- A chamber's mark is a temperature, other than the method's, that the robot listed for that growing tray's shelf. Marking changes nothing else, so no count, viability or retest. A test starts unmarked.
+- A round asks for the list before it counts. Whenever it gets one, each growing tray's mark is brought at least as far out as its shelf was listed, and is saved, unless the run stops first.
+- No command saves a book in which a mark has gone, or has changed to a temperature that's no further from the method's.
+- The count that a test fell from is the latest in which some replicate was above its final count, and there's none only if no replicate ever was.
+
 **Records**
 - Each count that's accepted from the robot is saved for the tray that was counted, with its date and numbers unchanged, unless the run stops first. So is each placing that the robot confirms, with the robot's date. Neither changes another lot or any shelf.
 - No command saves a book that has lost or altered a lot's method, a date or a count that the file had.
@@ -68,7 +74,8 @@ That's the first lab that's run on it, and `run` for any other exits with 1 and 
 - They're about what the tool asks of the robot and what it saves. Nothing is proved about the Python code, and the robot's clock, list and answers are taken at their word. So it's up to the robot to refuse a shelf that someone has filled since its list.
 - They speak of the book as a round last read or saved it. That it's read back as it was saved, and that no other `run` uses the lab or the robot meanwhile, is only tested.
 - They don't say that the rounds get a test done, since a tool that never called the robot would break none of them. That's only tested.
-- A tray is known by its label alone. Nobody sees a chamber's temperature between rounds, or while `run` is stopped.
+- A tray is known by its label alone. It's proved that no session opens until the robot's owner has been checked, but the check itself is only tested.
+- Nobody sees a chamber's temperature between rounds, or while `run` is stopped.
 
 ## What's checked at run time
 - The robot has to return one count for each replicate, from 0 to the number of seeds. Otherwise nothing is recorded, and the tray is counted again.
@@ -79,4 +86,6 @@ That's the first lab that's run on it, and `run` for any other exits with 1 and 
 - The numbers in the tolerance tables, against the formula that they come from, and that the means 0%, 1% and 100% use the last row.
 - That every lot gets its result, and that the robot's own shelves never hold two trays. These are tested against a robot that crashes and hangs, with shelves that come and go, and through kills, power cuts and a failing disk.
 - That the session carries on after the Python process really dies at any call, and that the robot gets no second call while one hangs. The second is tested on src/robot.py alone, without the ten-minute wait.
-- That a round counts the trays that are due, the order of lots, that no two trays share a label, commands that run at once, and the report, including the viability that it prints.
+- That only the first lab gets a robot, however folders are spelled, copied or swapped, and if two start at once.
+- That a missing folder is refused and nothing is created, which names `add` refuses, and the warning about a chamber.
+- That a round counts the trays that are due, the order of lots, that no two trays share a label, commands that run at once, and the report, including the viability and the marks that it prints.
