@@ -26,7 +26,7 @@ The report is:
     oat  2            89 93 92 92  92%        accepted: spread 4 is within 11 for a mean of 92%
     rye  1            59 64 59 59  60%        accepted: spread 5 is within 19 for a mean of 60%
 
-In a lab, leave `run --robot DIR` running, and use `add` and `report` beside it. It can be stopped and started at any time, and a second `run` for the same lab or robot is refused. The records are in lab/book.json, or the folder that `--lab` names. `add` and `run` create a lab's folder, but `report` refuses one that doesn't exist, as `run` does a robot's. The exit code is 2 for a wrong command line, and 1 for a command that's refused or fails. The top of robot/labrobot.py lists the stand-in's settings.
+In a lab, leave `run --robot DIR` running, and use `add` and `report` beside it. It can be stopped and started at any time, and a second `run` for the same lab or robot is refused. The records are in lab/book.json, or the folder that `--lab` names. `add` and `run` create a lab's folder, but `report` refuses one that doesn't exist. `run` refuses a robot's folder that's missing or empty, and may leave a missing one behind, empty. For the stand-in, a setup.json of `{}` is enough. The exit code is 2 for a wrong command line, and 1 for a command that's refused or fails. The top of robot/labrobot.py lists the stand-in's settings.
 
 `add` exits with 2, and adds nothing, if a name begins or ends with white space, has a control character, or is all digits and comes straight after a day. So write `-d 4 -d 7` for two days, and `add 1042 -t 20 -d 7` for a lot that's a number. Records that already have such names still open and run.
 
@@ -87,5 +87,5 @@ That's the first lab that's run on it, and `run` for any other exits with 1 and 
 - That every lot gets its result, and that the robot's own shelves never hold two trays. These are tested against a robot that crashes and hangs, with shelves that come and go, and through kills, power cuts and a failing disk.
 - That the session carries on after the Python process really dies at any call, and that the robot gets no second call while one hangs. The second is tested on src/robot.py alone, without the ten-minute wait.
 - That only the first lab gets a robot, however folders are spelled, copied or swapped, and if two start at once.
-- That a missing folder is refused and nothing is created, which names `add` refuses, and the warning about a chamber.
+- That a missing folder, or a robot's empty one, is refused and nothing is written, which names `add` refuses, and the warning about a chamber.
 - That a round counts the trays that are due, the order of lots, that no two trays share a label, commands that run at once, and the report, including the viability and the marks that it prints.

@@ -2,8 +2,6 @@ stet 55 sha384:26ddffcae810c9e652173bd82c143449b901fbec22662ef3d37be99e9c436ea6b
 
 // All that this program may access. If its code needs more, stet check says what to add.
 limits src/main.stet
-  may edit $--lab, lab, $--robot, $GERMINATE_GRANTED_FOLDER
-  may run /proc/self/exe *
-  only src/robot_grant may use programs
+  may edit $--lab, lab, $--robot
 
 foreign src/robot sandboxed

@@ -3,7 +3,6 @@ import error
 import grants
 import io
 import reopen
-import settings
 import unicode
 import ./book { Book, LotExists, LotName }
 import ./book_file
@@ -12,7 +11,6 @@ import ./lot { CountDays, Method }
 import ./owner
 import ./report
 import ./robot { Robot, Session }
-import ./robot_grant
 import ./rounds
 import ./viability { Replicates }
 
@@ -118,7 +116,11 @@ fn run_robot(lab: Path, options: RunOptions) {
 
   robot_folder = options.robot.path()
   require_folder(robot_folder)
-  robot_grant.restart_with_grant(options.robot.setting())
+
+  // A granted folder that's missing is created before main starts, so a mistyped one looks empty.
+  if io.list_names(robot_folder).is_empty() {
+    fail error.other("the robot's folder {robot_folder} is missing or empty")
+  }
 
   io.make_folders(lab)
   _lab_lock = io.lock("{lab}/run.lock", 0s) catch io.Error { reason: :busy, .. } {
@@ -130,8 +132,7 @@ fn run_robot(lab: Path, options: RunOptions) {
   }
 
   owner.take_robot(lab, robot_folder)
-  granted = settings.path("GERMINATE_GRANTED_FOLDER") else panic("run has set this for itself")
-  session = reopen.after_crash(() => Session.open(grants.writable(granted)))
+  session = reopen.after_crash(() => Session.open(grants.writable(robot_folder)))
   chambers.connect(session) catch Trouble(e) {
     fail error.other("couldn't open a session to the chambers: {e.reason}")
   }

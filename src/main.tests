@@ -15,15 +15,8 @@ with Robot = FakeRobot {}
 
 const run_to_end = "run --robot robot --every 6h --until-done"
 
-// A scene can't replace a process, so a run begins at its second start. The scripts have both.
 fn with_tool(scene: fn()) {
-  scenarios.run(
-    main,
-    autostart: false,
-    settings: ["GERMINATE_GRANTED_FOLDER=robot"],
-    files: [("robot/setup.json", `{}`)],
-    scene,
-  )
+  scenarios.run(main, autostart: false, files: [("robot/setup.json", `{}`)], scene)
 }
 
 // `run_command` would give up after a day.
@@ -182,8 +175,7 @@ test "a run gets a session exactly when no other has its lab or its robot" with 
       ("spare", false),
     )
 
-    second =
-      run_command("GERMINATE_GRANTED_FOLDER={robot} --lab {lab} run --robot {robot} --until-done")
+    second = run_command("--lab {lab} run --robot {robot} --until-done")
     is_refused = is_same_lab or is_same_robot
     expect Robot.open.calls.size == if is_refused { 1 } else { 2 }
     expect second.exit_code == if is_refused { 1 } else { 0 }
@@ -729,6 +721,21 @@ test "only add and run make a folder, and only a lab's" with scenarios {
 
     making = each("add oat -t 20 -d 7", "run --robot robot --until-done")
     for then in [making, "report"] { expect run_command("--lab fresh/lab {then}").exit_code == 0 }
+  })
+}
+
+test "an empty folder isn't taken for a robot's, and nothing is written" with scenarios {
+  with_tool(() => {
+    _ = run_command("add oat -t 20 -d 7")
+    main_host().run_function(() => io.make_folders("empty"))
+    before = names_on_disk()
+    lab = each("lab", "fresh", "empty")
+    expect run_command("--lab {lab} run --robot empty --until-done") == CommandResult {
+      exit_code: 1,
+      stderr: "germinate: the robot's folder empty is missing or empty\n",
+    }
+
+    expect names_on_disk() == before and Robot.open never called
   })
 }
 

@@ -6,28 +6,38 @@ set -eu
 mkdir work
 cd work
 
-# Expects a refusal that names $1, of the command in the rest, and nothing new in this folder.
+# Lists everything here but the mistyped robot's folder, which may be left behind.
+listing() {
+  find . ! -path ./robto ! -path ./some ! -path ./some/where | sort
+  find . -type f -exec cksum {} + | sort
+}
+
+# Expects the message in $1 from the command in the rest, and nothing written.
 is_refused() {
-  folder=$1
+  message=$1
   shift
-  before=$(ls -AR)
+  before=$(listing)
   code=0
   timeout 60 "$PROGRAM" "$@" > ../out 2> ../err || code=$?
   test "$code" = 1
   test ! -s ../out
-  test "$(cat ../err)" = "germinate: there's no folder named $folder"
-  test "$(ls -AR)" = "$before"
+  test "$(cat ../err)" = "germinate: $message"
+  test "$(listing)" = "$before"
 }
 
-is_refused lab report
-is_refused robto run --robot robto --until-done
-is_refused some/where --lab new run --robot some/where --until-done
+no_robot="the robot's folder robto is missing or empty"
+is_refused "there's no folder named lab" report
+is_refused "$no_robot" run --robot robto --until-done
+is_refused "the robot's folder some/where is missing or empty" \
+  --lab new run --robot some/where --until-done
 
+# The same slip is refused again, though its folder is there by now.
 "$PROGRAM" add rye -t 25 -d 7 -r 2
-is_refused robto run --robot robto --every 1ms --until-done
-is_refused typo --lab typo report
+is_refused "$no_robot" run --robot robto --every 1ms --until-done
+is_refused "there's no folder named typo" --lab typo report
 
-# An empty folder is a robot's like any other.
 mkdir robot
+is_refused "the robot's folder robot is missing or empty" --lab new run --robot robot --until-done
+echo '{}' > robot/setup.json
 timeout 60 "$PROGRAM" --lab new run --robot robot --until-done
 test -d new

@@ -3,6 +3,7 @@
 set -eu
 
 mkdir robot
+echo '{}' > robot/setup.json
 "$PROGRAM" --lab north add oat -t 20 -d 7
 "$PROGRAM" --lab south add rye -t 20 -d 7
 
