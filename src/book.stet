@@ -1,7 +1,6 @@
 // The lab's lots, and which tray each shelf is kept for.
 import json { Json }
-import ./lot { Count, Finished, Lot, Method }
-import ./viability { needs_retest }
+import ./lot { Count, Finished, Lot, Method, Test }
 
 pub type LotName = Text where not it.is_blank(), "can't be blank"
 
@@ -21,7 +20,7 @@ pub type Book {
   pub readonly shelves: Map<Text, Tray> = Map(),
 }
   claim every _, tray in @shelves { @lots.has(tray.lot) }
-  claim every _, tray in @shelves { 1 <= tray.test_number <= @lots[tray.lot].retested.size + 1 }
+  claim every _, tray in @shelves { 1 <= tray.test_number <= @lots[tray.lot].earlier.size + 1 }
 
   // A tray has one shelf at most.
   // allow(slow-guard): a robot has only so many shelves, however many lots there are
@@ -32,8 +31,8 @@ pub type Book {
   // A tray has a shelf from when it's placed until its final count.
   // allow(slow-guard): only a growing lot is looked for, and those are no more than the shelves
   claim every name, lot in @lots {
-    lot.latest is not :growing(_) or any _, tray in @shelves {
-      tray.lot == name and tray.test_number == lot.retested.size + 1
+    not lot.latest.is_growing() or any _, tray in @shelves {
+      tray.lot == name and tray.test_number == lot.earlier.size + 1
     }
   }
 
@@ -55,6 +54,14 @@ pub fn Book.lot_of(self, tray: Tray) -> read Lot {
   @lots.get(tray.lot) else panic("a tray's lot is in the book")
 }
 
+pub fn Book.test(self, tray: Tray) -> read Test? {
+  (try @lots.get(tray.lot)).test(tray.test_number)
+}
+
+pub fn Book.method_of(self, tray: Tray) -> read Method {
+  (@test(tray) else panic("a tray's test is in the book")).method
+}
+
 pub fn Book.add(edit self, name: LotName, method: Method) {
   claim fails == (old @lots).has(name)
   claim if succeeds { @lots.get(name) == Lot.new(method) }
@@ -71,55 +78,55 @@ pub spec fn Book.keeps_records_of(self, was: Book) -> Bool {
 }
 
 pub spec fn Book.was_placed(self, tray: Tray) -> Bool {
-  @lots.get(tray.lot) is some(lot)
-    and 1 <= tray.test_number <= lot.retested.size + if lot.latest is :waiting { 0 } else { 1 }
+  @test(tray) is some(test) and test.stage is not :waiting
 }
 
 // Returns the tray's test, if it has had its final count.
 pub spec fn Book.finished_test(self, tray: Tray) -> Finished? {
-  (try @lots.get(tray.lot)).finished_test(tray.test_number)
+  if @test(tray)?.stage is some(:finished(done)) { done } else { none }
 }
 
 pub spec fn Book.has_latest_count(self, tray: Tray, count: Count) -> Bool {
   @finished_test(tray)?.final_count == count
-    or @lots.get(tray.lot)?.latest is some(:growing(growing)) and growing.counts.last() == count
+    or @test(tray)?.stage is some(:growing(growing)) and growing.counts.last() == count
 }
 
-// Whether a tray is its lot's first, or else the one before has had a final count, on or after the
+// Whether a tray is its lot's first, or else the one before has had a final count, on or after its
 // method's last day, that calls for a retest.
 pub spec fn Book.is_called_for(self, tray: Tray) -> Bool {
   @lots.get(tray.lot) is some(lot)
     and (tray.test_number == 1
-      or lot.finished_test(tray.test_number - 1) is some(original)
-        and original.ran_its_course(lot.method)
-        and needs_retest(original.final_count.seedlings))
+      or tray.test_number > 1
+        and lot.test(tray.test_number - 1) is some(original)
+        and original.stage.fits(original.method)
+        and original.calls_for_retest())
 }
 
 pub fn Book.is_waiting(self, tray: Tray) -> Bool {
   claim result == (@is_called_for(tray) and not @was_placed(tray))
 
   lot = @lot_of(tray)
-  tray.test_number == lot.latest_number() and lot.latest is :waiting
+  tray.test_number == lot.latest_number() and lot.latest.is_waiting()
 }
 
 pub fn Book.is_growing(self, tray: Tray) -> Bool {
   claim result == (@was_placed(tray) and @finished_test(tray) is none)
 
   lot = @lot_of(tray)
-  tray.test_number == lot.latest_number() and lot.latest is :growing(_)
+  tray.test_number == lot.latest_number() and lot.latest.is_growing()
 }
 
 pub fn Book.is_count_due(self, tray: Tray, now: Moment) -> Bool {
-  lot = @lot_of(tray)
-  @is_growing(tray) and lot.latest is :growing(growing) and growing.next_count_at(lot.method) <= now
+  test = @lot_of(tray).latest
+  @is_growing(tray)
+    and test.stage is :growing(growing)
+    and growing.next_count_at(test.method) <= now
 }
 
 pub fn Book.has_final_count(self, tray: Tray) -> Bool {
   claim result == (@finished_test(tray) is not none)
 
-  lot = @lot_of(tray)
-  1 <= tray.test_number < lot.latest_number()
-    or (tray.test_number == lot.latest_number() and lot.latest is :finished(_))
+  @test(tray) is some(test) and test.stage is :finished(_)
 }
 
 pub fn Book.shelf_of(self, tray: Tray) -> Text? {
@@ -136,7 +143,7 @@ pub fn Book.shelf_of(self, tray: Tray) -> Text? {
 }
 
 pub fn Book.is_done(self) -> Bool {
-  @shelves.is_empty() and @lots.all((_, lot) => lot.latest is :finished(_))
+  @shelves.is_empty() and @lots.all((_, lot) => lot.latest.stage is :finished(_))
 }
 
 // Brings the waiting trays' shelves into line with what the robot says.
@@ -165,7 +172,9 @@ pub fn Book.assign_shelves(edit self, seen: [Shelf]) {
   claim every name, tray in @shelves {
     (old @shelves).has(name)
       or @lots.get(tray.lot) is some(lot) and any shelf in seen {
-        shelf.name == name and shelf.tray is none and shelf.temperature == lot.method.temperature
+        shelf.name == name
+          and shelf.tray is none
+          and shelf.temperature == lot.latest.method.temperature
       }
   }
 
@@ -199,9 +208,9 @@ pub fn Book.assign_shelves(edit self, seen: [Shelf]) {
     invariant every kept, tray in old @shelves { @shelves.get(kept) == tray }
 
     tray = Tray { lot: name, test_number: lot.latest_number() }
-    if lot.latest is not :waiting or assigned.has(tray) { continue }
+    if not lot.latest.is_waiting() or assigned.has(tray) { continue }
     found = empty.first_where(shelf => {
-      shelf.temperature == lot.method.temperature and not @shelves.has(shelf.name)
+      shelf.temperature == lot.latest.method.temperature and not @shelves.has(shelf.name)
     })
 
     if found is some(shelf) { @shelves[shelf.name] = tray }
@@ -210,10 +219,10 @@ pub fn Book.assign_shelves(edit self, seen: [Shelf]) {
 
 // Whether a lot is waiting with no shelf, though one that would suit it is spare.
 spec fn Book.is_passed_over(self, name: Str, lot: Lot, seen: [Shelf]) -> Bool {
-  lot.latest is :waiting
-    and (every _, tray in @shelves { tray.lot != name or tray.test_number <= lot.retested.size })
+  lot.latest.is_waiting()
+    and (every _, tray in @shelves { tray.lot != name or tray.test_number <= lot.earlier.size })
     and any shelf in seen {
-      shelf.temperature == lot.method.temperature
+      shelf.temperature == lot.latest.method.temperature
         and not @shelves.has(shelf.name)
         and every same in seen { same.name != shelf.name or same.tray is none }
     }
@@ -256,14 +265,14 @@ spec fn Book.is_still_suited(self, name: Str, tray: Tray, seen: [Shelf]) -> Bool
   every shelf in seen {
     shelf.name != name
       or shelf.tray == tray.label()
-      or (shelf.tray is none and shelf.temperature == @lots.get(tray.lot)?.method.temperature)
+      or (shelf.tray is none and shelf.temperature == @test(tray)?.method.temperature)
   }
 }
 
 fn Book.has_lost_shelf(self, tray: Tray, shelf: Shelf) -> Bool {
   match shelf.tray {
     some(label) => label != tray.label()
-    none => shelf.temperature != @lot_of(tray).method.temperature
+    none => shelf.temperature != @method_of(tray).temperature
   }
 }
 
@@ -307,11 +316,7 @@ pub fn Book.record_count(edit self, tray: Tray, count: Count) {
 // Returns the tray that's growing on this shelf, if the shelf isn't at its method's temperature.
 pub fn Book.tray_at_wrong_temperature(self, shelf: Shelf) -> Tray? {
   tray = try @shelves.get(shelf.name)
-  if @is_growing(tray) and shelf.temperature != @lot_of(tray).method.temperature {
-    tray
-  } else {
-    none
-  }
+  if @is_growing(tray) and shelf.temperature != @method_of(tray).temperature { tray } else { none }
 }
 
 pub fn Book.needs_mark(self, shelf: Shelf) -> Bool {
@@ -339,9 +344,9 @@ pub spec fn Book.has_marks_for(self, seen: [Shelf]) -> Bool {
   every shelf in seen {
     if @shelves.get(shelf.name) is some(tray)
         and @lots.get(tray.lot) is some(lot)
-        and tray.test_number == lot.retested.size + 1
-        and lot.latest is :growing(growing) {
-      not lot.method.is_further(shelf.temperature, growing.wrong_temperature)
+        and tray.test_number == lot.earlier.size + 1
+        and lot.latest.stage is :growing(growing) {
+      not lot.latest.method.is_further(shelf.temperature, growing.wrong_temperature)
     }
   }
 }
@@ -351,7 +356,7 @@ spec fn Book.is_same_or_marked(self, name: Str, was: Lot, seen: [Shelf]) -> Bool
     and (lot == was or any shelf in seen {
       @shelves.get(shelf.name) is some(tray)
         and tray.lot == name
-        and tray.test_number == was.retested.size + 1
+        and tray.test_number == was.earlier.size + 1
         and lot.has_gained_mark(was, shelf.temperature)
     })
 }

@@ -1,10 +1,13 @@
 // A book from the middle of a run, with a retest, an accepted test, a first test and a lot that
-// waits. It was saved before most of the claims on Book and Lot were written.
+// waits.
 const saved_book: [u8] = embed "../testdata/book.json"
 
-// Returns that book, with one part changed.
+// The same, as it was saved before each test had its own method.
+const book_v1: [u8] = embed "../testdata/book_v1.json"
+
+// Returns that book in each form, with one part changed.
 fn edited(part: Str, replacement: Str) -> Text {
-  text = saved_book.utf8() else panic("JSON is text")
+  text = each(saved_book, book_v1).utf8() else panic("JSON is text")
   expect text.count(part) == 1
   text.replace(part, replacement)
 }
@@ -15,7 +18,7 @@ fn breaks_a_rule(text: Str) -> Bool {
 }
 
 test "a book that an earlier version saved is read, with nothing lost" {
-  expect json.encode(decode(saved_book)).bytes == saved_book.trim()
+  expect json.encode(decode(each(saved_book, book_v1))).bytes == saved_book.trim()
 }
 
 test "a count has to have its method's number of replicates" {

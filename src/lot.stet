@@ -20,29 +20,59 @@ pub data Finished {
   wrong_temperature: Int? = none,
 }
 
-pub type Test = waiting | growing(Growing) | finished(Finished)
+pub type Stage = waiting | growing(Growing) | finished(Finished)
+
+pub data Test { method: Method, stage: Stage = :waiting }
 
 pub type Lot {
-  pub readonly method: Method,
-  pub readonly retested: List<Finished> = [],  // The tests before the latest, oldest first.
-  pub readonly latest: Test = :waiting,
+  pub readonly earlier: List<Test> = [],  // The tests before the latest, oldest first.
+  pub readonly latest: Test,
 }
   // A test is followed by another exactly when its final count is out of tolerance.
-  claim every earlier in @retested { needs_retest(earlier.final_count.seedlings) }
-  claim if @latest is :finished(done) { not needs_retest(done.final_count.seedlings) }
+  claim every test in @earlier { test.calls_for_retest() }
+  claim not @latest.calls_for_retest()
 
-  // Every count is of the method's replicates, so it's judged by the method's table.
-  claim every earlier in @retested { earlier.has_replicates(@method.replicates) }
-  claim if @latest is :finished(done) { done.has_replicates(@method.replicates) }
-  claim if @latest is :growing(tray) { have_replicates(tray.counts, @method.replicates) }
-
-  // No final count is early.
-  claim every earlier in @retested { earlier.ran_its_course(@method) }
-  claim if @latest is :finished(done) { done.ran_its_course(@method) }
+  claim every test in @earlier { test.stage.fits(test.method) }
+  claim @latest.stage.fits(@latest.method)
 
   claim every method { @keeps_records_of(old self) }
 
-pub Lot is Json
+pub Lot is Json {
+  version = 2
+
+  fn upgrade(take old: LotV1) -> Lot {
+    Lot {
+      earlier: old.retested.map(done => Test { method: old.method, stage: :finished(done) }),
+      latest: Test { method: old.method, stage: old.latest },
+    }
+  }
+}
+
+// A lot as it was saved when all of its tests had the same method.
+type LotV1 { method: Method, retested: List<Finished> = [], latest: Stage = :waiting }
+  claim every earlier in @retested { needs_retest(earlier.final_count.seedlings) }
+  claim if @latest is :finished(done) { not needs_retest(done.final_count.seedlings) }
+  claim every earlier in @retested { earlier.has_replicates(@method.replicates) }
+  claim if @latest is :finished(done) { done.has_replicates(@method.replicates) }
+  claim if @latest is :growing(tray) { have_replicates(tray.counts, @method.replicates) }
+  claim every earlier in @retested { earlier.ran_its_course(@method) }
+  claim if @latest is :finished(done) { done.ran_its_course(@method) }
+
+pub LotV1 is Json
+
+pub spec fn Test.calls_for_retest(self) -> Bool {
+  @stage is :finished(done) and needs_retest(done.final_count.seedlings)
+}
+
+// Every count is of the method's replicates, so it's judged by the method's table, and no final
+// count is early.
+pub spec fn Stage.fits(self, method: Method) -> Bool {
+  match self {
+    :waiting => true
+    :growing(tray) => have_replicates(tray.counts, method.replicates)
+    :finished(done) => done.has_replicates(method.replicates) and done.ran_its_course(method)
+  }
+}
 
 spec fn have_replicates(counts: [Count], replicates: Int) -> Bool {
   every count in counts { count.seedlings.size == replicates }
@@ -53,7 +83,7 @@ spec fn Finished.has_replicates(self, replicates: Int) -> Bool {
 }
 
 // Whether all of the method's days had come by the final count.
-pub spec fn Finished.ran_its_course(self, method: Method) -> Bool {
+spec fn Finished.ran_its_course(self, method: Method) -> Bool {
   every day in method.count_days { @placed_at + 24h * day <= @final_count.at }
 }
 
@@ -128,32 +158,41 @@ pub fn Growing.next_count_at(self, method: Method) -> Moment {
   due_at(@placed_at, ahead.min() else method.final_day())
 }
 
-pub fn Lot.new(method: Method) -> Lot {
-  claim result.method == method and result.retested.is_empty() and result.latest is :waiting
+pub fn Test.is_waiting(self) -> Bool { @stage is :waiting }
 
-  Lot { method }
+pub fn Test.is_growing(self) -> Bool { @stage is :growing(_) }
+
+pub fn Lot.new(method: Method) -> Lot {
+  claim result.earlier.is_empty() and result.latest == Test { method }
+
+  Lot { latest: Test { method } }
 }
 
 // The first test is number 1.
-pub fn Lot.latest_number(self) -> Int { @retested.size + 1 }
+pub fn Lot.latest_number(self) -> Int { @earlier.size + 1 }
 
-// Returns the test with this number, if it has had its final count.
-pub spec fn Lot.finished_test(self, number: Int) -> Finished? {
-  if number == @retested.size + 1 and @latest is :finished(done) { return done }
-  @retested.get(number - 1)
+pub fn Lot.test(self, number: Int) -> read Test? {
+  if number == @latest_number() { return @latest }
+  if number >= 1 { @earlier.get(number - 1) } else { none }
 }
 
-// Whether this lot still has the method, the dates, the marks and all of the counts that it had
+// Whether this lot still has the methods, the dates, the marks and all of the counts that it had
 // before.
 pub spec fn Lot.keeps_records_of(self, was: Lot) -> Bool {
-  @method == was.method and @retested.starts_with(was.retested) and match was.latest {
+  @earlier.starts_with(was.earlier)
+    and @test(was.latest_number()) is some(test)
+    and test.keeps_records_of(was.latest)
+}
+
+spec fn Test.keeps_records_of(self, was: Test) -> Bool {
+  @method == was.method and match was.stage {
     :waiting => true
-    :growing(tray) => if @finished_test(was.retested.size + 1) is some(done) {
+    :growing(tray) => if @stage is :finished(done) {
       done.placed_at == tray.placed_at
         and done.early_counts.starts_with(tray.counts)
         and @method.keeps_mark(done.wrong_temperature, tray.wrong_temperature)
     } else {
-      @latest is :growing(now)
+      @stage is :growing(now)
         and now.placed_at == tray.placed_at
         and now.counts.starts_with(tray.counts)
         and @method.keeps_mark(now.wrong_temperature, tray.wrong_temperature)
@@ -164,74 +203,79 @@ pub spec fn Lot.keeps_records_of(self, was: Lot) -> Bool {
 
 // Whether all that has changed is that the waiting test has been placed.
 pub spec fn Lot.has_gained_placing(self, was: Lot, placed_at: Moment) -> Bool {
-  @method == was.method and @retested == was.retested and @latest == :growing(Growing { placed_at })
+  @earlier == was.earlier
+    and @latest == Test { ..was.latest, stage: :growing(Growing { placed_at }) }
 }
 
 // Whether all that has changed is that the growing test has this count, and any verdict on it.
 pub spec fn Lot.has_gained_count(self, was: Lot, count: Count) -> Bool {
-  :growing(tray) = was.latest else return false
-  done = Finished {
-    placed_at: tray.placed_at,
-    early_counts: tray.counts,
-    final_count: count,
-    wrong_temperature: tray.wrong_temperature,
+  :growing(tray) = was.latest.stage else return false
+  method = was.latest.method
+  done = Test {
+    method,
+    stage: :finished(Finished {
+      placed_at: tray.placed_at,
+      early_counts: tray.counts,
+      final_count: count,
+      wrong_temperature: tray.wrong_temperature,
+    }),
   }
 
-  @method == was.method
-    and if @method.count_days.any(day => count.at < tray.placed_at + 24h * day) {
-      @retested == was.retested
-        and @latest is :growing(now)
-        and now.placed_at == tray.placed_at
-        and now.counts == tray.counts + [count]
-        and now.wrong_temperature == tray.wrong_temperature
-    } else if needs_retest(count.seedlings) {
-      @retested == was.retested + [done] and @latest is :waiting
-    } else {
-      @retested == was.retested and @latest == :finished(done)
-    }
+  if method.count_days.any(day => count.at < tray.placed_at + 24h * day) {
+    @earlier == was.earlier
+      and @latest == Test { method, stage: @latest.stage }
+      and @latest.stage is :growing(now)
+      and now.placed_at == tray.placed_at
+      and now.counts == tray.counts + [count]
+      and now.wrong_temperature == tray.wrong_temperature
+  } else if needs_retest(count.seedlings) {
+    @earlier == was.earlier + [done] and @latest == Test { method }
+  } else {
+    @earlier == was.earlier and @latest == done
+  }
 }
 
 // Whether all that has changed is that the growing test is marked with this temperature.
 pub spec fn Lot.has_gained_mark(self, was: Lot, degrees: Int) -> Bool {
-  :growing(tray) = was.latest else return false
-  @method == was.method
-    and @retested == was.retested
-    and @latest == :growing(Growing { ..tray, wrong_temperature: degrees })
-    and @method.is_further(degrees, tray.wrong_temperature)
+  :growing(tray) = was.latest.stage else return false
+  @earlier == was.earlier
+    and @latest
+      == Test { ..was.latest, stage: :growing(Growing { ..tray, wrong_temperature: degrees }) }
+    and was.latest.method.is_further(degrees, tray.wrong_temperature)
 }
 
 pub fn Lot.record_placing(edit self, placed_at: Moment) {
-  require @latest is :waiting
+  require @latest.is_waiting()
   claim @has_gained_placing(old self, placed_at)
 
-  @latest = :growing(Growing { placed_at })
+  @latest.stage = :growing(Growing { placed_at })
 }
 
 pub fn Lot.needs_mark(self, degrees: Int) -> Bool {
-  @latest is :growing(tray) and @method.is_further(degrees, tray.wrong_temperature)
+  @latest.stage is :growing(tray) and @latest.method.is_further(degrees, tray.wrong_temperature)
 }
 
 pub fn Lot.mark(edit self, degrees: Int) {
   require @needs_mark(degrees)
   claim @has_gained_mark(old self, degrees)
 
-  :growing(tray) = @latest else panic("only a growing tray is marked")
-  @latest = :growing(Growing { ..tray, wrong_temperature: degrees })
+  :growing(tray) = @latest.stage else panic("only a growing tray is marked")
+  @latest.stage = :growing(Growing { ..tray, wrong_temperature: degrees })
 }
 
 // After a final count that's out of tolerance, the latest test is a retest that's waiting.
 pub fn Lot.record_count(edit self, count: Count) {
-  require @latest is :growing(_) and count.seedlings.size == @method.replicates
+  require @latest.is_growing() and count.seedlings.size == @latest.method.replicates
   claim @has_gained_count(old self, count)
 
-  :growing(tray) = @latest else panic("only a growing tray is counted")
-  if count.at < due_at(tray.placed_at, @method.final_day()) {
-    @latest = :growing(Growing { ..tray, counts: tray.counts + [count] })
+  :growing(tray) = @latest.stage else panic("only a growing tray is counted")
+  if count.at < due_at(tray.placed_at, @latest.method.final_day()) {
+    @latest.stage = :growing(Growing { ..tray, counts: tray.counts + [count] })
   } else if needs_retest(count.seedlings) {
-    @retested.push(tray.finish(count))
-    @latest = :waiting
+    @earlier.push(Test { ..@latest, stage: :finished(tray.finish(count)) })
+    @latest.stage = :waiting
   } else {
-    @latest = :finished(tray.finish(count))
+    @latest.stage = :finished(tray.finish(count))
   }
 }
 

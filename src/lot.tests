@@ -9,7 +9,7 @@ fn placed_lot() -> Lot {
 }
 
 fn Lot.next_count_at(self) -> Moment? {
-  if @latest is :growing(tray) { tray.next_count_at(@method) } else { none }
+  if @latest.stage is :growing(tray) { tray.next_count_at(@latest.method) } else { none }
 }
 
 test "each count day comes in turn, in whatever order they were entered" {
@@ -19,7 +19,7 @@ test "each count day comes in turn, in whatever order they were entered" {
     lot.record_count(Count { at: day(number), seedlings: [90, 92] })
   }
 
-  expect lot.latest is :finished(done) and done.early_counts.size == 2
+  expect lot.latest.stage is :finished(done) and done.early_counts.size == 2
 }
 
 test "a late count stands for the days that were missed" {
@@ -37,15 +37,15 @@ test "a count just before the last day isn't final, and books no retest" {
 test "a lot is retested until its replicates agree" {
   var lot = placed_lot()
   lot.record_count(Count { at: day(7), seedlings: [70, 90] })
-  expect lot.latest is :waiting and lot.latest_number() == 2
+  expect lot.latest.stage is :waiting and lot.latest_number() == 2
 
   lot.record_placing(day(8))
   lot.record_count(Count { at: day(15), seedlings: [71, 91] })
-  expect lot.latest is :waiting and lot.latest_number() == 3
+  expect lot.latest.stage is :waiting and lot.latest_number() == 3
 
   lot.record_placing(day(15))
   lot.record_count(Count { at: day(22), seedlings: [80, 82] })
-  expect lot.latest is :finished(_) and lot.latest_number() == 3
+  expect lot.latest.stage is :finished(_) and lot.latest_number() == 3
 }
 
 test "a count day far in the future never comes early" {

@@ -2,30 +2,19 @@
 import time
 import unicode
 import ./book { Book, Tray }
-import ./lot { Finished, Method }
+import ./lot { Finished, Method, Test }
 import ./viability { Seedlings, mean, needs_retest, spread, tolerance }
 
 // Returns a table with a row for each test.
 pub fn of(book: Book) -> Text {
   var rows: List<List<Text>> = [["LOT", "TEST", "SHELF", "SEEDLINGS", "VIABILITY", "STATUS"]]
   for name, lot in book.lots {
-    for index, done in lot.retested {
-      tray = Tray { lot: name, test_number: index + 1 }
-      rows.push(tray_cells(book, tray) + result_cells(done, lot.method))
+    for index, test in lot.earlier {
+      rows.push(tray_cells(book, Tray { lot: name, test_number: index + 1 }) + test_cells(test))
     }
 
-    rest: List<Text> = match lot.latest {
-      :waiting => ["", "", "waiting to be placed at {lot.method.temperature} °C"]
-      :growing(growing) => [
-        growing.counts.last().map(count => list_counts(count.seedlings)) else "",
-        "",
-        "growing, next count at {minute(growing.next_count_at(lot.method))}"
-          + chamber_mark(growing.wrong_temperature),
-      ]
-      :finished(done) => result_cells(done, lot.method)
-    }
-
-    rows.push(tray_cells(book, Tray { lot: name, test_number: lot.latest_number() }) + rest)
+    latest = Tray { lot: name, test_number: lot.latest_number() }
+    rows.push(tray_cells(book, latest) + test_cells(lot.latest))
   }
 
   unicode.format_table(rows, [])
@@ -33,6 +22,19 @@ pub fn of(book: Book) -> Text {
 
 fn tray_cells(book: Book, tray: Tray) -> List<Text> {
   [tray.lot, "{tray.test_number}", book.shelf_of(tray) else ""]
+}
+
+fn test_cells(test: Test) -> List<Text> {
+  match test.stage {
+    :waiting => ["", "", "waiting to be placed at {test.method.temperature} °C"]
+    :growing(growing) => [
+      growing.counts.last().map(count => list_counts(count.seedlings)) else "",
+      "",
+      "growing, next count at {minute(growing.next_count_at(test.method))}"
+        + chamber_mark(growing.wrong_temperature),
+    ]
+    :finished(done) => result_cells(done, test.method)
+  }
 }
 
 fn result_cells(done: Finished, method: Method) -> List<Text> {

@@ -70,15 +70,15 @@ fn check_temperatures(lab: Path, book: Book, seen: [Shelf], edit warnings: Warni
 
   for shelf in seen {
     tray = book.tray_at_wrong_temperature(shelf) else continue
-    wanted = book.lot_of(tray).method.temperature
+    wanted = book.method_of(tray).temperature
     warnings.add("the chamber of {tray.label()} is at {shelf.temperature} °C, and not {wanted} °C")
   }
 }
 
 fn count_due_trays(lab: Path, session: Session, edit warnings: Warnings) {
-  // A tray is counted by its own lot's method, and that count is recorded for it and no other.
+  // A tray is counted by its own test's method, and that count is recorded for it and no other.
   claim before chambers.count(_, tray, method) {
-    last book_file.load returned book and book.lots.get(tray.lot)?.method == method
+    last book_file.load returned book and book.test(tray)?.method == method
   }
 
   claim before Book.record_count(_, tray, count) {
@@ -106,7 +106,7 @@ fn count_due_trays(lab: Path, session: Session, edit warnings: Warnings) {
 
   for _, tray in book.shelves {
     if not book.is_count_due(tray, now) { continue }
-    count = chambers.count(session, tray, book.lot_of(tray).method) catch Trouble(e) {
+    count = chambers.count(session, tray, book.method_of(tray)) catch Trouble(e) {
       warnings.add("couldn't count {tray.label()}: {e.reason}")
       continue
     }
@@ -167,9 +167,9 @@ fn place_waiting_trays(lab: Path, session: Session, edit warnings: Warnings) {
       and (held.has(tray.label()) or any shelf in seen { shelf.name == name })
   }
 
-  // A tray is sown by its own lot's method.
+  // A tray is sown by its own test's method.
   claim before chambers.place(_, tray, _, method) {
-    last assign_shelves returned book and book.lots.get(tray.lot)?.method == method
+    last assign_shelves returned book and book.test(tray)?.method == method
   }
 
   // Shelves are given and taken away by what the robot has just said.
@@ -216,7 +216,7 @@ fn place_waiting_trays(lab: Path, session: Session, edit warnings: Warnings) {
     invariant last assign_shelves returned saved and identical(saved, book)
 
     if not book.is_waiting(tray) { continue }
-    placed_at = chambers.place(session, tray, shelf, book.lot_of(tray).method) catch Trouble(e) {
+    placed_at = chambers.place(session, tray, shelf, book.method_of(tray)) catch Trouble(e) {
       warnings.add("couldn't place {tray.label()} on {shelf}: {e.reason}")
       continue
     }
@@ -245,8 +245,9 @@ fn assign_shelves(lab: Path, seen: [Shelf], held: [Text]) -> Book {
 fn warn_of_missing_chambers(book: Book, seen: [Shelf], edit warnings: Warnings) {
   temperatures = Set.of(seen.map(shelf => shelf.temperature))
   for name, lot in book.lots {
-    if lot.latest is :waiting and not temperatures.has(lot.method.temperature) {
-      warnings.add("{name} has to wait, since no chamber is at {lot.method.temperature} °C")
+    wanted = lot.latest.method.temperature
+    if lot.latest.is_waiting() and not temperatures.has(wanted) {
+      warnings.add("{name} has to wait, since no chamber is at {wanted} °C")
     }
   }
 }
