@@ -12,6 +12,13 @@ pub data Shelf { name: Text, temperature: Int, tray: Text? }
 
 pub data LotExists { name: Text }
 
+pub table VoidRefusal | reason: LogLine {
+  unknown             | "there's no such test"
+  earlier             | "it isn't its lot's latest test"
+  already_void        | "it's already void"
+  stands              | "it was accepted with no mark, so it stands"
+}
+
 pub type Book {
   pub readonly lots: Map<LotName, Lot> = Map(),  // In the order that they were entered.
 
@@ -28,7 +35,7 @@ pub type Book {
     every other, kept_for in @shelves { name == other or tray != kept_for }
   }
 
-  // A tray has a shelf from when it's placed until its final count.
+  // A tray has a shelf from when it's placed until its final count or its voiding.
   // allow(slow-guard): only a growing lot is looked for, and those are no more than the shelves
   claim every name, lot in @lots {
     not lot.latest.is_growing() or any _, tray in @shelves {
@@ -47,6 +54,12 @@ pub type Book {
 pub Book is Json { is_saved = true }
 
 pub fn Tray.label(self) -> Text { "{@lot}/{@test_number}" }
+
+// Returns none if the label has no number, or if no tray could have it.
+pub fn Tray.from_label(label: Str) -> Tray? {
+  (lot, number) = label.cut_last('/')
+  Tray { lot: try LotName.of(lot), test_number: try (try number).parse_digits(10) }
+}
 
 pub fn Book.new() -> Book { Book {} }
 
@@ -70,6 +83,27 @@ pub fn Book.add(edit self, name: LotName, method: Method) {
   if @lots.has(name) { fail LotExists { name } }
   @lots[name] = Lot.new(method)
 }
+
+pub fn Book.void(edit self, tray: Tray, reason: Text) {
+  claim succeeds
+    == ((old @lots).get(tray.lot) is some(lot)
+      and tray.test_number == lot.latest_number()
+      and not lot.latest.is_void()
+      and not lot.latest.stands())
+
+  claim if succeeds { @lots[tray.lot].was_voided(old @lots[tray.lot], reason) }
+  claim @differs_only_in(tray.lot, old self)
+
+  test = @test(tray) else fail VoidRefusal.unknown
+  if tray.test_number < @lot_of(tray).latest_number() { fail VoidRefusal.earlier }
+  if test.is_void() { fail VoidRefusal.already_void }
+  if test.stands() { fail VoidRefusal.stands }
+
+  edit lot = @lots.get(tray.lot) else panic("a tray's lot is in the book")
+  lot.void(reason)
+}
+
+pub fn Book.is_void(self, tray: Tray) -> Bool { @test(tray) is some(test) and test.is_void() }
 
 pub spec fn Book.keeps_records_of(self, was: Book) -> Bool {
   every name, earlier in was.lots {
@@ -103,14 +137,14 @@ pub spec fn Book.is_called_for(self, tray: Tray) -> Bool {
 }
 
 pub fn Book.is_waiting(self, tray: Tray) -> Bool {
-  claim result == (@is_called_for(tray) and not @was_placed(tray))
+  claim result == (@is_called_for(tray) and not @was_placed(tray) and not @is_void(tray))
 
   lot = @lot_of(tray)
   tray.test_number == lot.latest_number() and lot.latest.is_waiting()
 }
 
 pub fn Book.is_growing(self, tray: Tray) -> Bool {
-  claim result == (@was_placed(tray) and @finished_test(tray) is none)
+  claim result == (@was_placed(tray) and @finished_test(tray) is none and not @is_void(tray))
 
   lot = @lot_of(tray)
   tray.test_number == lot.latest_number() and lot.latest.is_growing()
@@ -129,6 +163,12 @@ pub fn Book.has_final_count(self, tray: Tray) -> Bool {
   @test(tray) is some(test) and test.stage is :finished(_)
 }
 
+pub fn Book.has_ended(self, tray: Tray) -> Bool {
+  claim result == (@finished_test(tray) is not none or @is_void(tray))
+
+  @test(tray) is some(test) and test.has_ended()
+}
+
 pub fn Book.shelf_of(self, tray: Tray) -> Text? {
   claim if result is some(name) { @shelves.get(name) == tray }
   claim if result is none {
@@ -143,7 +183,7 @@ pub fn Book.shelf_of(self, tray: Tray) -> Text? {
 }
 
 pub fn Book.is_done(self) -> Bool {
-  @shelves.is_empty() and @lots.all((_, lot) => lot.latest.stage is :finished(_))
+  @shelves.is_empty() and @lots.all((_, lot) => lot.latest.has_ended())
 }
 
 // Brings the waiting trays' shelves into line with what the robot says.
@@ -159,6 +199,7 @@ pub fn Book.update_shelves(edit self, seen: [Shelf], held: [Text]) {
 pub spec fn Book.has_room_for_waiting_trays(self, seen: [Shelf], held: [Text]) -> Bool {
   every name, tray in @shelves {
     @was_placed(tray)
+      or @is_void(tray)
       or (every shelf in seen {
         shelf.name != name or shelf.tray is none or shelf.tray == tray.label()
       }) and (held.has(tray.label()) or any shelf in seen { shelf.name == name })
@@ -184,7 +225,10 @@ pub fn Book.assign_shelves(edit self, seen: [Shelf]) {
   }
 
   // Only a waiting tray gets a shelf, and none is left without while there's one to suit it.
-  claim every name, tray in @shelves { (old @shelves).has(name) or not @was_placed(tray) }
+  claim every name, tray in @shelves {
+    (old @shelves).has(name) or not @was_placed(tray) and not @is_void(tray)
+  }
+
   claim every name, lot in @lots { not @is_passed_over(name, lot, seen) }
 
   assigned = Set.of(@shelves.values())
@@ -252,10 +296,11 @@ pub fn Book.free_lost_shelves(edit self, seen: [Shelf], held: [Text]) {
   }
 }
 
-// A tray that has been placed keeps its shelf, whatever the robot sees. And one that the robot has
-// may be on a shelf that it no longer lists, from a placing that gave no answer.
+// A tray that has been placed or voided keeps its shelf, whatever the robot sees. And one that the
+// robot has may be on a shelf that it no longer lists, from a placing that gave no answer.
 spec fn Book.keeps_shelf(self, name: Str, tray: Tray, seen: [Shelf], held: [Text]) -> Bool {
   @was_placed(tray)
+    or @is_void(tray)
     or @is_still_suited(name, tray, seen)
       and (held.has(tray.label()) or any shelf in seen { shelf.name == name })
 }
@@ -278,7 +323,7 @@ fn Book.has_lost_shelf(self, tray: Tray, shelf: Shelf) -> Bool {
 
 // Frees the shelf of a tray that the robot has taken out.
 pub fn Book.record_removal(edit self, shelf_name: Str) {
-  require @shelves.get(shelf_name) is some(tray) and @has_final_count(tray)
+  require @shelves.get(shelf_name) is some(tray) and @has_ended(tray)
   claim identical(@lots, old @lots) and not @shelves.has(shelf_name)
   claim every name, tray in old @shelves { name == shelf_name or @shelves.get(name) == tray }
 
@@ -345,6 +390,7 @@ pub spec fn Book.has_marks_for(self, seen: [Shelf]) -> Bool {
     if @shelves.get(shelf.name) is some(tray)
         and @lots.get(tray.lot) is some(lot)
         and tray.test_number == lot.earlier.size + 1
+        and not lot.latest.is_void()
         and lot.latest.stage is :growing(growing) {
       not lot.latest.method.is_further(shelf.temperature, growing.wrong_temperature)
     }

@@ -104,6 +104,30 @@ test "no two trays have the same label" {
   expect labels.size == 7 * 4
 }
 
+test "a label names its tray, whatever the lot is called" (tray: Tray) {
+  expect Tray.from_label(tray.label()) == if tray.test_number >= 0 { some(tray) } else { none }
+}
+
+test "only a lot's latest test can be voided, once, and not if it stands" {
+  var book = book_of(["oat", "rye"])
+  book.assign_shelves([empty_shelf("A1"), empty_shelf("A2")])
+  for (name, lowest) in [("oat", 60), ("rye", 90)] {
+    book.record_placing(first_tray(name), Moment.epoch())
+    book.record_count(first_tray(name), Count {
+      at: Moment.epoch() + 168h,
+      seedlings: [lowest, 90],
+    })
+  }
+
+  retest = Tray { lot: "oat", test_number: 2 }
+  expect book.void(first_tray("pea"), "dropped") fails :unknown
+  expect book.void(Tray { lot: "oat", test_number: each(0, 3) }, "dropped") fails :unknown
+  expect book.void(first_tray("oat"), "dropped") fails :earlier
+  expect book.void(first_tray("rye"), "dropped") fails :stands
+  book.void(retest, "dropped")
+  expect book.void(retest, "dropped again") fails :already_void
+}
+
 // With few shelves, generated steps often meet on the same one.
 type Slot = Int where 0 <= it <= 2
 type Sight = cool | warm | own_tray | stray | unlisted | unlisted_with_own_tray
@@ -112,9 +136,10 @@ type Step =
   | add(is_warm: Bool)
   | look([Sight; 3])
   | advance(Slot, is_retested: Bool)  // The tray there is placed, counted or removed.
+  | void(Slot)  // The test at that place in the list, even if it has no shelf.
 
 // The model follows NOTES.md, and has a plain list of every test in the order of the lots.
-type Stage = waiting | growing | counted
+type Stage = waiting | growing | counted | void
 data ModelTest { tray: Tray, temperature: Int, stage: Stage = :waiting, slot: Slot? = none }
 
 fn model_look(edit tests: List<ModelTest>, sights: [Sight; 3]) {
@@ -191,11 +216,15 @@ test "the shelves are shared out as in a plain model" (steps: List<Step>) {
               tests.insert(at + 1, ModelTest { tray: retest, temperature })
             }
           }
-          :counted => {
+          :counted | :void => {
             book.record_removal("{slot}")
             tests[at].slot = none
           }
         }
+      }
+      :void(at) => if at < tests.size and tests[at].stage is :waiting | :growing {
+        book.void(tests[at].tray, "dropped")
+        tests[at].stage = :void
       }
     }
 
@@ -203,8 +232,9 @@ test "the shelves are shared out as in a plain model" (steps: List<Step>) {
       expect book.shelf_of(one.tray) == one.slot.map(slot => "{slot}")
       expect book.is_waiting(one.tray) == (one.stage == :waiting)
       expect book.has_final_count(one.tray) == (one.stage == :counted)
+      expect book.is_growing(one.tray) == (one.stage == :growing)
     }
 
-    expect book.is_done() == tests.all(one => one.stage is :counted and one.slot is none)
+    expect book.is_done() == tests.all(one => one.stage is :counted | :void and one.slot is none)
   }
 }

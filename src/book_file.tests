@@ -70,3 +70,10 @@ test "a shelf can only be kept for a test that has been booked" {
   shelf = "\"A3\":\{\"lot\":\"{lot}\",\"test_number\":{test_number}},"
   expect breaks_a_rule(edited(`"shelves":{`, `"shelves":{` + shelf)) == not is_booked
 }
+
+test "only a result with a mark can be void" {
+  mark = each("", `,"wrong_temperature":45`)
+  text = saved_book.utf8() else panic("JSON is text")
+  voided = text.replace("[59,64,59,59]}}}", "[59,64,59,59]}" + mark + `}},"void_reason":"too low"`)
+  expect voided != text and breaks_a_rule(voided) == (mark == "")
+}

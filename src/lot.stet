@@ -22,7 +22,8 @@ pub data Finished {
 
 pub type Stage = waiting | growing(Growing) | finished(Finished)
 
-pub data Test { method: Method, stage: Stage = :waiting }
+// A void test stays at the stage that it had reached.
+pub data Test { method: Method, stage: Stage = :waiting, void_reason: Text? = none }
 
 pub type Lot {
   pub readonly earlier: List<Test> = [],  // The tests before the latest, oldest first.
@@ -34,6 +35,10 @@ pub type Lot {
 
   claim every test in @earlier { test.stage.fits(test.method) }
   claim @latest.stage.fits(@latest.method)
+
+  // A sound result is never void.
+  claim every test in @earlier { not (test.is_void() and test.stands()) }
+  claim not (@latest.is_void() and @latest.stands())
 
   claim every method { @keeps_records_of(old self) }
 
@@ -106,6 +111,12 @@ pub fn Finished.fell_from(self) -> Count? {
   none
 }
 
+// Returns the day of the final count, if that was a day or more late.
+pub fn Finished.late_day(self, method: Method) -> Int? {
+  day = (@final_count.at - @placed_at).seconds() / 24h.seconds()
+  if day > method.final_day() { day } else { none }
+}
+
 spec fn Finished.ended_below(self, count: Count) -> Bool {
   any at, seedlings in @final_count.seedlings {
     count.seedlings.get(at) is some(earlier) and seedlings < earlier
@@ -158,9 +169,21 @@ pub fn Growing.next_count_at(self, method: Method) -> Moment {
   due_at(@placed_at, ahead.min() else method.final_day())
 }
 
-pub fn Test.is_waiting(self) -> Bool { @stage is :waiting }
+pub fn Test.is_void(self) -> Bool { @void_reason is not none }
 
-pub fn Test.is_growing(self) -> Bool { @stage is :growing(_) }
+pub fn Test.is_waiting(self) -> Bool { @stage is :waiting and not @is_void() }
+
+pub fn Test.is_growing(self) -> Bool { @stage is :growing(_) and not @is_void() }
+
+pub fn Test.has_ended(self) -> Bool { @stage is :finished(_) or @is_void() }
+
+// Whether the test has had its final count, and has no mark.
+pub fn Test.stands(self) -> Bool {
+  @stage is :finished(done)
+    and done.late_day(@method) is none
+    and done.wrong_temperature is none
+    and done.fell_from() is none
+}
 
 pub fn Lot.new(method: Method) -> Lot {
   claim result.earlier.is_empty() and result.latest == Test { method }
@@ -185,6 +208,7 @@ pub spec fn Lot.keeps_records_of(self, was: Lot) -> Bool {
 }
 
 spec fn Test.keeps_records_of(self, was: Test) -> Bool {
+  if was.is_void() { return self == was }
   @method == was.method and match was.stage {
     :waiting => true
     :growing(tray) => if @stage is :finished(done) {
@@ -197,7 +221,7 @@ spec fn Test.keeps_records_of(self, was: Test) -> Bool {
         and now.counts.starts_with(tray.counts)
         and @method.keeps_mark(now.wrong_temperature, tray.wrong_temperature)
     }
-    :finished(_) => self == was
+    :finished(_) => @stage == was.stage
   }
 }
 
@@ -252,7 +276,9 @@ pub fn Lot.record_placing(edit self, placed_at: Moment) {
 }
 
 pub fn Lot.needs_mark(self, degrees: Int) -> Bool {
-  @latest.stage is :growing(tray) and @latest.method.is_further(degrees, tray.wrong_temperature)
+  @latest.is_growing()
+    and @latest.stage is :growing(tray)
+    and @latest.method.is_further(degrees, tray.wrong_temperature)
 }
 
 pub fn Lot.mark(edit self, degrees: Int) {
@@ -277,6 +303,18 @@ pub fn Lot.record_count(edit self, count: Count) {
   } else {
     @latest.stage = :finished(tray.finish(count))
   }
+}
+
+// Whether all that has changed is that the latest test is void, for this reason.
+pub spec fn Lot.was_voided(self, was: Lot, reason: Text) -> Bool {
+  @earlier == was.earlier and @latest == Test { ..was.latest, void_reason: reason }
+}
+
+pub fn Lot.void(edit self, reason: Text) {
+  require not @latest.is_void() and not @latest.stands()
+  claim @was_voided(old self, reason)
+
+  @latest.void_reason = reason
 }
 
 fn Growing.finish(self, final_count: Count) -> Finished {

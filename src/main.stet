@@ -19,13 +19,13 @@ import ./viability { Replicates }
 claim never uses Robot.place except [chambers.place]
 claim never uses Robot.remove except [chambers.remove]
 claim never uses chambers.place except [rounds.place_waiting_trays]
-claim never uses chambers.remove except [rounds.remove_finished_trays]
+claim never uses chambers.remove except [rounds.remove_ended_trays]
 claim never uses Book.record_placing except [rounds.place_waiting_trays]
 claim never uses Book.record_count except [rounds.count_due_trays]
 
 claim never uses Book.record_temperatures except [rounds.list_shelves, rounds.place_waiting_trays]
 
-claim never uses Book.record_removal except [rounds.remove_finished_trays]
+claim never uses Book.record_removal except [rounds.remove_ended_trays]
 claim never uses Book.free_lost_shelves except [rounds.place_waiting_trays]
 claim never uses Book.assign_shelves except [rounds.place_waiting_trays]
 

@@ -24,29 +24,40 @@ fn tray_cells(book: Book, tray: Tray) -> List<Text> {
   [tray.lot, "{tray.test_number}", book.shelf_of(tray) else ""]
 }
 
+// Returns a test's seedlings, its viability and its status.
 fn test_cells(test: Test) -> List<Text> {
-  match test.stage {
-    :waiting => ["", "", "waiting to be placed at {test.method.temperature} °C"]
-    :growing(growing) => [
+  claim if test.is_void() { result[1] == "" }
+
+  (seedlings, marks): (Text, Text) = match test.stage {
+    :waiting => ("", "")
+    :growing(growing) => (
       growing.counts.last().map(count => list_counts(count.seedlings)) else "",
+      chamber_mark(growing.wrong_temperature),
+    )
+    :finished(done) => (list_counts(done.final_count.seedlings), final_marks(done, test.method))
+  }
+
+  if test.void_reason is some(reason) { return [seedlings, "", "void: {reason}{marks}"] }
+  match test.stage {
+    :waiting => [seedlings, "", "waiting to be placed at {test.method.temperature} °C"]
+    :growing(growing) => [
+      seedlings,
       "",
-      "growing, next count at {minute(growing.next_count_at(test.method))}"
-        + chamber_mark(growing.wrong_temperature),
+      "growing, next count at {minute(growing.next_count_at(test.method))}{marks}",
     ]
-    :finished(done) => result_cells(done, test.method)
+    :finished(done) => {
+      // The mean of a rejected test is no result, so it's kept out of that column.
+      counts = done.final_count.seedlings
+      viability = if needs_retest(counts) { "" } else { "{mean(counts)}%" }
+      [seedlings, viability, "{verdict(counts)}{marks}"]
+    }
   }
 }
 
-fn result_cells(done: Finished, method: Method) -> List<Text> {
-  seedlings = done.final_count.seedlings
-  day = (done.final_count.at - done.placed_at).seconds() / 24h.seconds()
-  late = if day > method.final_day() { " (counted late, on day {day})" } else { "" }
-  chamber = chamber_mark(done.wrong_temperature)
+fn final_marks(done: Finished, method: Method) -> Text {
+  late = done.late_day(method).map(day => " (counted late, on day {day})") else ""
   fell = done.fell_from().map(count => " (count fell from {list_counts(count.seedlings)})") else ""
-
-  // The mean of a rejected test is no result, so it's kept out of that column.
-  viability = if needs_retest(seedlings) { "" } else { "{mean(seedlings)}%" }
-  [list_counts(seedlings), viability, "{verdict(seedlings)}{late}{chamber}{fell}"]
+  "{late}{chamber_mark(done.wrong_temperature)}{fell}"
 }
 
 fn chamber_mark(wrong_temperature: Int?) -> Text {

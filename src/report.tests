@@ -83,3 +83,39 @@ test "a test has the marks that it's earned, in order, and nothing else in its r
   rows[1] += fell
   expect of(book) == rows.join("\n") + "\n"
 }
+
+test "a void test keeps its count and its marks, and only a marked result can be voided" (
+  early: [Level; 3]?,
+  last: [Level; 3]?,
+  is_late: Bool,
+  was_hot: Bool,
+) {
+  var book = Book.new()
+  book.add("oat", Method { temperature: 20, replicates: 3, count_days: [4, 7] })
+  tray = Tray { lot: "oat", test_number: 1 }
+  shelf = Shelf { name: "A1", temperature: 20, tray: none }
+  book.assign_shelves([shelf])
+  book.record_placing(tray, day(0))
+  if early is some(levels) { book.record_count(tray, counted(day(4), levels)) }
+  if was_hot {
+    book.record_temperatures([Shelf { ..shelf, temperature: 45 }])
+  }
+
+  if last is some(levels) {
+    book.record_count(tray, counted(if is_late { day(8) } else { day(8) - 1ms }, levels))
+  }
+
+  row = of(book).lines()[1]
+  marks = if row.cut_text(" (").1 is some(rest) { " ({rest}" } else { "" }
+  if row.contains("retest booked") {
+    expect book.void(tray, "mould") fails :earlier
+  } else if row.contains("accepted") and marks == "" {
+    expect book.void(tray, "mould") fails :stands
+  } else {
+    book.void(tray, "mould")
+    book.record_temperatures([Shelf { ..shelf, temperature: 99 }])
+    latest = (last else early).map(levels => list_counts(counted(day(0), levels).seedlings) + " ")
+    expect of(book).lines()[1].words().list().join(" ")
+      == "oat 1 A1 {latest else ""}void: mould{marks}"
+  }
+}

@@ -1,5 +1,5 @@
-// Tends the chambers in rounds: check their temperatures, count what's due, remove what's finished,
-// and place what's waiting.
+// Tends the chambers in rounds: check their temperatures, count what's due, remove what's finished
+// or void, and place what's waiting.
 //
 // Each step is saved as it's done. One that goes wrong leaves the book as it was, so the next round
 // tries it again.
@@ -29,7 +29,7 @@ pub fn run(lab: Path, session: Session, pause: Duration, until_done: Bool) {
   var warnings = Warnings {}
   loop {
     count_due_trays(lab, session, edit warnings)
-    remove_finished_trays(lab, session, edit warnings)
+    remove_ended_trays(lab, session, edit warnings)
     place_waiting_trays(lab, session, edit warnings)
     warnings = Warnings { last_round: warnings.this_round }
     if until_done and book_file.load(lab).is_done() { return }
@@ -117,10 +117,11 @@ fn count_due_trays(lab: Path, session: Session, edit warnings: Warnings) {
   }
 }
 
-fn remove_finished_trays(lab: Path, session: Session, edit warnings: Warnings) {
-  // A tray stays in its chamber until its final count has been saved.
+fn remove_ended_trays(lab: Path, session: Session, edit warnings: Warnings) {
+  // A tray stays in its chamber until its final count or its voiding has been saved.
   claim before chambers.remove(_, tray) {
-    last book_file.load returned book and book.finished_test(tray) is not none
+    last book_file.load returned book
+      and (book.finished_test(tray) is not none or book.is_void(tray))
   }
 
   // A shelf isn't free until the robot has said that its tray is out.
@@ -132,7 +133,7 @@ fn remove_finished_trays(lab: Path, session: Session, edit warnings: Warnings) {
 
   book = book_file.load(lab)
   for shelf, tray in book.shelves {
-    if not book.has_final_count(tray) { continue }
+    if not book.has_ended(tray) { continue }
     chambers.remove(session, tray) catch Trouble(e) {
       warnings.add("couldn't remove {tray.label()} from {shelf}: {e.reason}")
       continue
