@@ -45,7 +45,7 @@ They keep the numbers that the owner knows them by.
 - A list that hangs is like any other call that does, so counts wait until it has ended.
 - `run` refuses a robot's folder that's missing or empty, and writes nothing in it or the lab's. A missing one may be left behind, empty. Any entry counts, even a hidden one.
 - Only a lot's latest test can be voided, and only if it's waiting, growing, or accepted with a mark. It then gains no counts or marks, and gets no retest. Its lot is withdrawn until it's rebooked.
-- A label's number is read as a number, so `oat/02` is `oat/2`. A reason has the same white space and control characters as a name, and may begin with a dash.
+- A label's number is read as a number, so `oat/02` is `oat/2`. A reason has the same white space and control characters as a name, and may begin with a dash. But a single word that begins with `--` is taken for an option, so the reason is missing.
 - `void` and `rebook` are all or nothing, and name the first test or lot that they refuse.
 - A shelf that's kept for a void test stays kept until the robot says that the tray is out, even if no placing was recorded. It can then be used in the same round.
 - A void tray that the robot has is removed even if no shelf is kept for it, as when it was moved by hand before its placing was recorded. So once a lab has a void test, `--until-done` only ends in a round in which the robot has listed its trays.

@@ -4,7 +4,7 @@ import grants
 import io
 import reopen
 import unicode
-import ./book { Book, LotExists, LotName }
+import ./book { Book, LotExists, LotName, Tray, VoidRefusal }
 import ./book_file
 import ./chambers { Trouble }
 import ./lot { CountDays, Method }
@@ -41,6 +41,7 @@ data Options {
 
 type Command =
   | add(lots: LotNames, MethodOptions)  // book a test for each of these lots
+  | void(tests: Labels, VoidOptions)    // end each of these tests, named as in oat/2
   | run(RunOptions)                     // have the robot place, count and remove the trays
   | report                              // list every test, with its progress or its result
 
@@ -48,12 +49,26 @@ type LotNames = List<NewName> where it.size > 0
 
 // LotName is looser, since records may have names from before these rules.
 type NewName = LotName
-  where unicode.trim(it) == it, "can't begin or end with white space",
-    not it.char_list().any(is_control), "can't have a control character, such as a line break"
+  where not has_space_at_an_end(it), "can't begin or end with white space",
+    not has_control(it), "can't have a control character, such as a line break"
 
-fn is_control(c: Char) -> Bool {
-  unicode.category(c) is :control | :line_separator | :paragraph_separator
+type Labels = List<Label> where it.size > 0
+type Label = Text where ends_in_number(it), "has to end in / and a test's number, as in oat/2"
+
+fn ends_in_number(label: Str) -> Bool {
+  label.cut_last('/').1 is some(number)
+    and number != ""
+    and number.bytes.all(byte => byte.is_digit())
 }
+
+fn has_space_at_an_end(text: Str) -> Bool { unicode.trim(text) != text }
+
+fn has_control(text: Str) -> Bool {
+  text.char_list()
+    .any(c => unicode.category(c) is :control | :line_separator | :paragraph_separator)
+}
+
+fn is_long_option(word: Str) -> Bool { word.starts_with("--") and not word.has(' ') }
 
 data MethodOptions {
   temperature: Int,  // the chamber's temperature, in °C
@@ -61,10 +76,20 @@ data MethodOptions {
   replicates: Replicates = 4,  // how many replicates of 100 seeds
 }
 
+// A reason may begin with a dash, as in "-d 70000 was a slip". But voiding can't be undone, so
+// `--because --lab=north` counts as a missing one.
+data VoidOptions {
+  reason: cli.AnyText,  // what went wrong, for the report
+}
+  where not reason.text().is_blank(), "--because can't be blank",
+    not is_long_option(reason.text()), "--because needs a reason, and not another option",
+    not has_space_at_an_end(reason.text()), "--because can't begin or end with white space",
+    not has_control(reason.text()), "--because can't have a control character, such as a line break"
+
 data RunOptions {
   robot: cli.File,    // the folder for the robot's library
   pause: Pause = 1m,  // how long to wait between rounds
-  until_done: Bool,   // stop when every lot has its result, instead of waiting for more
+  until_done: Bool,   // stop when every test has ended, instead of waiting for more
 }
 
 type Pause = Duration where it > 0s, "has to be more than 0s"
@@ -77,6 +102,7 @@ MethodOptions is cli.Cli {
   replicates as "-r --replicates N"
 }
 
+VoidOptions is cli.Cli { reason as "--because REASON" }
 RunOptions is cli.Cli { robot as "--robot DIR", pause as "--every TIME" }
 
 // Finds the 7 in `-d 4 7`, which was parsed as a lot's name. The parsed options don't say what came
@@ -107,6 +133,24 @@ fn add_lots(lab: Path, names: LotNames, options: MethodOptions) {
   }) catch LotExists(lot) {
     fail error.other("there's already a lot named {lot.name}")
   }
+}
+
+// Voids all of the tests, or none.
+fn void_tests(lab: Path, labels: Labels, reason: Text) {
+  require_folder(lab)
+  _ = book_file.change(lab, (edit book) => {
+    var named = Set<Tray>()
+    for label in labels {
+      tray = Tray.from_label(label) else fail cant_void(label, VoidRefusal.unknown.reason)
+      if named.has(tray) { fail cant_void(label, "it's named twice") }
+      book.void(tray, reason) catch VoidRefusal(refusal) { fail cant_void(label, refusal.reason) }
+      named.add(tray)
+    }
+  })
+}
+
+fn cant_void(label: Str, reason: LogLine) -> error.Error {
+  error.other("can't void {label}: {reason}")
 }
 
 // A run has both its lab and its robot to itself, since it acts on what it last saw of each.
@@ -143,6 +187,7 @@ fn run_robot(lab: Path, options: RunOptions) {
 fn perform(lab: Path, command: Command) {
   match command {
     :add(names, options) => add_lots(lab, names, options)
+    :void(labels, options) => void_tests(lab, labels, options.reason.text())
     :run(options) => run_robot(lab, options)
     :report => {
       require_folder(lab)
@@ -153,7 +198,8 @@ fn perform(lab: Path, command: Command) {
 
 fn main() -> u8 {
   options = cli.read<Options>("germinate") catch e { return cli.report(e) }
-  if digits_after_day(Env.args().map(word => "{word}")) is some(name) {
+  if options.command is :add(_, _)
+      and digits_after_day(Env.args().map(word => "{word}")) is some(name) {
     return cli.report(
       cli.invalid(
         "germinate",

@@ -710,6 +710,7 @@ test "only add and run make a folder, and only a lab's" with scenarios {
     missing = each("new", "new/", "new/er", "lab/new", "file", "file/new", "broken")
     command = each(
       "--lab {missing} report",
+      "--lab {missing} void oat/1 --because dropped",
       "run --robot {missing} --until-done",
       "--lab fresh run --robot {missing} --until-done",
       "--lab {missing} run --robot {missing} --until-done",
@@ -827,5 +828,114 @@ test "records that have such names still open and run" with scenarios {
     _ = finish_lots()
     expect Robot.ever_placed == ["oat /1", "o\nat/1", "7/1", "oat/1"]
     expect run_command("report").stdout.count("accepted") == 4
+  })
+}
+
+test "a void tray is removed without a word, and its shelf is used in that round" with scenarios {
+  with_tool(() => {
+    Robot.temperatures = Map.of_pairs([("A1", 20)])
+    _ = run_command("add oat -t 20 -d 70000")
+    _ = run_command("add rye -t 20 -d 7")
+
+    // Unless the arm works, the shelf is kept and no placing is recorded.
+    Robot.arm = each(Arm.all)
+    _ = run_for("lab", 1h)
+    Robot.arm = :working
+    expect run_command("void oat/1 --because '-d 70000 was a slip'") == CommandResult {}
+    expect run_command("report").stdout.lines()[1]
+      == "oat  1     A1                           void: -d 70000 was a slip"
+
+    running = run_for("lab", 1h)
+    expect running.stdout() == "2027-03-01 10:00 UTC  placed rye/1 on A1\n"
+      and running.stderr() == ""
+    expect Robot.trays.keys() == ["rye/1"]
+    expect Robot.remove.calls.map(call => call.args.tray) == ["oat/1"]
+  })
+}
+
+test "a withdrawn lot keeps its name, and a run waits only for its tray to be out" with scenarios {
+  with_tool(() => {
+    _ = run_command("add oat -t 20 -d 70000")
+    _ = run_command("add rice -t 2 -d 7")
+    _ = run_for("lab", 1h)
+    _ = run_command("void rice/1 oat/1 --because slips")
+    expect run_command("add rice -t 20 -d 7").stderr.contains("already a lot named rice")
+
+    Robot.remove.answer_next(:failed(glue.LibraryError { message: "jammed" }))
+    finished = finish_lots()
+    expect finished.stdout() == ""
+    expect finished.stderr() == "germinate: couldn't remove oat/1 from A1: jammed\n"
+    expect Robot.trays.is_empty() and Robot.ever_placed == ["oat/1"]
+  })
+}
+
+// Leaves oat/1 retested, oat/2 standing, rye/1 void and pea/1 waiting.
+fn test_some_lots() {
+  Robot.counts["oat/1"] = [70, 90]
+  _ = run_command("add oat rye -t 20 -d 1 -r 2")
+  _ = run_command("void rye/1 --because dropped")
+  _ = finish_lots()
+  _ = run_command("add pea -t 20 -d 1")
+}
+
+test "void names the test that it refuses, and changes nothing" with scenarios {
+  with_tool(() => {
+    test_some_lots()
+    before = read_file("lab/book.json")
+    (label, reason) = each(
+      ("bean/1", "there's no such test"),
+      ("/1", "there's no such test"),
+      ("oat/0", "there's no such test"),
+      ("oat/3", "there's no such test"),
+      ("oat/99999999999999999999", "there's no such test"),
+      ("pea/1", "it's named twice"),
+      ("pea/01", "it's named twice"),
+      ("rye/1", "it's already void"),
+      ("oat/1", "it isn't its lot's latest test"),
+      ("oat/2", "it was accepted with no mark, so it stands"),
+    )
+
+    expect run_command("void pea/1 {label} --because mould")
+      == CommandResult { exit_code: 1, stderr: "germinate: can't void {label}: {reason}\n" }
+    expect read_file("lab/book.json") == before
+  })
+}
+
+test "void needs labels that end in a number, and a reason" with scenarios {
+  with_tool(() => {
+    _ = run_command("add oat -t 20 -d 7")
+    for label in ["oat", "1", "oat/", "oat/1/", "oat/+1", "oat/-1", "oat/1a", "'oat/1 '", "oat/١"] {
+      expect refusal("void oat/1 {label} --because mould").contains("has to end in /")
+    }
+
+    expect refusal("void --because mould").contains("TESTS")
+    for rest in ["", "--because", "--because ''", "--because ' '", "--because --lab=north"] {
+      expect refusal("void oat/1 {rest}").contains("--because")
+    }
+
+    expect statuses()["oat/1"].starts_with("waiting")
+  })
+}
+
+test "a reason is refused exactly when it's blank, or has space at an end or a control character"
+    with scenarios {
+  with_tool(() => {
+    _ = run_command("add oat -t 20 -d 7")
+    glyph = each(Glyph.all)
+    (before, after) = each(("", "t"), ("o", "t"), ("o", ""), ("", ""))
+    reason = "{before}{glyph.text}{after}"
+    is_invisible = reason == Glyph.joiner.text
+    is_refused =
+      is_invisible or glyph.is_control or glyph.is_space and (before == "" or after == "")
+    expect run_command("void oat/1 --because '{reason}'").exit_code
+      == if is_refused { 2 } else { 0 }
+    expect (statuses()["oat/1"] == "void: {reason}") == not is_refused
+  })
+}
+
+test "whatever fails, all of the tests are voided or none" with scenarios {
+  with_tool(() => {
+    _ = run_command("add oat rye -t 20 -d 7")
+    check_all_or_nothing("void oat/1 rye/1 --because mould", reads: ["report"])
   })
 }
