@@ -1,5 +1,6 @@
 // A robot on the simulated clock, which fails the test if it's asked to do harm.
 import glue
+import tasks
 import ./book { Shelf }
 import ./robot { Photograph, Robot, Session }
 
@@ -127,4 +128,37 @@ fn spoil<R: Owned>(take timed_out: R, call: fn() -> R) -> R {
   answer = call()
   if luck == 2 { panic("the library crashed after the call") }
   if luck == 3 { timed_out } else { answer }
+}
+
+// Wraps a robot, and takes a minute before and after each move, so a command can come in between.
+pub data Slow {}
+
+pub Slow is Robot {
+  forward open, connect, now, shelves, held_trays
+
+  fn place(
+    self,
+    session: Session,
+    tray: Str,
+    shelf: Str,
+    replicates: Int,
+    seeds: Int,
+  ) -> Robot.place {
+    slowly(() => session.place(tray, shelf, replicates, seeds))
+  }
+
+  fn count(self, session: Session, tray: Str, replicates: Int, seeds: Int) -> Robot.count {
+    slowly(() => session.count(tray, replicates, seeds))
+  }
+
+  fn remove(self, session: Session, tray: Str) -> Robot.remove {
+    slowly(() => session.remove(tray))
+  }
+}
+
+fn slowly<R: Owned>(call: fn() -> R) -> R {
+  _ = tasks.sleep(1m)
+  answer = call()
+  _ = tasks.sleep(1m)
+  answer
 }

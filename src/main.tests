@@ -7,7 +7,8 @@ import server/scenarios {
   run_command, start_command, wait, write_file,
 }
 import ./book { Shelf }
-import ./fake_robot { Arm, FakeRobot, Placed, Unreliable }
+import ./fake_robot { Arm, FakeRobot, Placed, Slow, Unreliable }
+import ./lot { Lot }
 import ./robot { Robot }
 import ./viability
 
@@ -937,5 +938,60 @@ test "whatever fails, all of the tests are voided or none" with scenarios {
   with_tool(() => {
     _ = run_command("add oat rye -t 20 -d 7")
     check_all_or_nothing("void oat/1 rye/1 --because mould", reads: ["report"])
+  })
+}
+
+// A wait of over ten minutes moves the clock in jumps, which would time a slow move out.
+test "a test that's voided as it's placed or counted gains nothing, and its tray is removed"
+    with scenarios {
+  with Robot = Slow {} {
+    with_tool(() => {
+      _ = run_command("add oat rye -t 20 -d 1 -r 2")
+      is_counting = each(false, true)
+      if is_counting {
+        _ = run_for("lab", 5m)
+        wait(24h)
+      }
+
+      running = start_command("run --robot robot")
+      wait(each(30s, 90s))
+      expect run_command("void oat/1 --because mould") == CommandResult {}
+      voided = saved_lot("oat")
+
+      wait(9m)
+      expect running.exit_code() is none and running.stderr() == ""
+      expect running.stdout().lines().size == 1
+      expect running.stdout().contains(if is_counting { "counted rye/1" } else { "placed rye/1" })
+      expect saved_lot("oat") == voided
+    })
+  }
+
+  expect Robot.ever_placed == ["oat/1", "rye/1"] and not Robot.trays.has("oat/1")
+}
+
+fn saved_lot(name: Str) -> Lot {
+  main_host().run_function(() => book_file.load("lab")).lots[name]
+}
+
+test "a test that's voided before its turn in a round isn't sown" with scenarios {
+  with Robot = Slow {} {
+    with_tool(() => {
+      _ = run_command("add oat rye -t 20 -d 1")
+      _ = start_command("run --robot robot")
+      wait(30s)
+      _ = run_command("void rye/1 --because mould")
+      wait(9m)
+    })
+  }
+
+  expect Robot.ever_placed == ["oat/1"]
+}
+
+test "two technicians can void tests at once" with scenarios {
+  with_tool(() => {
+    _ = run_command("add oat rye -t 20 -d 7")
+    second =
+      each("void rye/1 oat/1 --because dry", "void rye/1 --because dry", "add pea -t 20 -d 7")
+    check_concurrent("void oat/1 --because mould", second)
   })
 }

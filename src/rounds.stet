@@ -21,8 +21,8 @@ fn Warnings.add(edit self, message: Str) {
   @this_round.add(message)
 }
 
-// Only one of these may run on a lab at a time. Other commands only add lots, so what a round has
-// read about a tray stays true until that round changes it.
+// Only one of these may run on a lab at a time. Other commands only book tests and void them, so
+// what a round has read about a tray stays true until that round changes it, unless it's voided.
 pub fn run(lab: Path, session: Session, pause: Duration, until_done: Bool) {
   claim never uses files except [files.read, book_file.change, Robot]
 
@@ -91,10 +91,12 @@ fn count_due_trays(lab: Path, session: Session, edit warnings: Warnings) {
     last book_file.load returned book and identical(given, book)
   }
 
-  // Each count that's taken gets saved, unless the run stops.
+  // Each count that's taken gets saved, unless its test is void by then or the run stops.
   claim if succeeds {
     after chambers.count(_, tray, _) returned count {
-      any book_file.change returned saved { saved.has_latest_count(tray, count) }
+      any book_file.change returned saved {
+        saved.has_latest_count(tray, count) or saved.is_void(tray)
+      }
     }
   }
 
@@ -111,7 +113,11 @@ fn count_due_trays(lab: Path, session: Session, edit warnings: Warnings) {
       continue
     }
 
-    saved = book_file.change(lab, (edit latest) => latest.record_count(tray, count))
+    saved = book_file.change(lab, (edit latest) => {
+      if not latest.is_void(tray) { latest.record_count(tray, count) }
+    })
+
+    if saved.is_void(tray) { continue }
     verdict = if saved.has_final_count(tray) { ", {report.verdict(count.seedlings)}" } else { "" }
     announce(count.at, "counted {tray.label()}: {report.list_counts(count.seedlings)}{verdict}")
   }
@@ -152,6 +158,11 @@ fn place_waiting_trays(lab: Path, session: Session, edit warnings: Warnings) {
   // No test is run twice, and a retest isn't placed until its original's final count is saved.
   claim before chambers.place(_, tray, _, _) {
     last assign_shelves returned book and book.is_called_for(tray) and not book.was_placed(tray)
+  }
+
+  // No seeds are sown for a test that was void when the book was last saved.
+  claim before chambers.place(_, tray, _, _) {
+    last book_file.change returned saved and not saved.is_void(tray)
   }
 
   // The robot's latest list didn't have another tray on that shelf, whoever it belongs to.
@@ -199,10 +210,11 @@ fn place_waiting_trays(lab: Path, session: Session, edit warnings: Warnings) {
     last chambers.place(_, placed, _, _) returned at and placed == tray and at == placed_at
   }
 
-  // Each placing that the robot confirms gets saved, unless the run stops.
+  // Each placing that the robot confirms gets saved, unless its test is void by then or the run
+  // stops.
   claim if succeeds {
     after chambers.place(_, tray, _, _) returned _ {
-      any book_file.change returned saved { saved.was_placed(tray) }
+      any book_file.change returned saved { saved.was_placed(tray) or saved.is_void(tray) }
     }
   }
 
@@ -213,22 +225,31 @@ fn place_waiting_trays(lab: Path, session: Session, edit warnings: Warnings) {
 
   book = assign_shelves(lab, seen, held)
   warn_of_missing_chambers(book, seen, edit warnings)
+  var newer: Book? = none  // Placings are slow, so a test may be voided before its turn comes.
   for shelf, tray in book.shelves {
     invariant last assign_shelves returned saved and identical(saved, book)
 
-    if not book.is_waiting(tray) { continue }
+    if not book.is_waiting(tray) or newer?.is_void(tray) == true { continue }
     placed_at = chambers.place(session, tray, shelf, book.method_of(tray)) catch Trouble(e) {
       warnings.add("couldn't place {tray.label()} on {shelf}: {e.reason}")
       continue
     }
 
-    // allow(slow-guard): looking for the tray's shelf costs far less than saving the book
-    placed = book_file.change(lab, (edit latest) => latest.record_placing(tray, placed_at))
-    prove placed.was_placed(tray)
-    announce(placed_at, "placed {tray.label()} on {shelf}")
+    // A tray that was voided meanwhile still has its shelf, so the next round removes it.
+    saved = book_file.change(lab, (edit latest) => {
+      // allow(slow-guard): looking for the tray's shelf costs far less than saving the book
+      if not latest.is_void(tray) { latest.record_placing(tray, placed_at) }
+    })
 
-    // If an earlier placing gave no answer, the tray was already growing when its shelf was listed.
-    check_temperatures(lab, placed, seen, edit warnings)
+    if not saved.is_void(tray) {
+      announce(placed_at, "placed {tray.label()} on {shelf}")
+
+      // If an earlier placing gave no answer, the tray was already growing when its shelf was
+      // listed.
+      check_temperatures(lab, saved, seen, edit warnings)
+    }
+
+    newer = saved
   }
 }
 
