@@ -186,6 +186,19 @@ pub fn Book.is_done(self) -> Bool {
   @shelves.is_empty() and @lots.all((_, lot) => lot.latest.has_ended())
 }
 
+// Returns the void tests' trays among the labels of those that the robot has.
+pub fn Book.void_trays(self, held: [Text]) -> List<Tray> {
+  claim every tray in result { @is_void(tray) }
+
+  held
+    .filter_map(label => Tray.from_label(label))
+    .filter(tray => @is_void(tray) and held.has(tray.label()))
+}
+
+pub fn Book.has_void_test(self) -> Bool {
+  @lots.any((_, lot) => lot.latest.is_void() or lot.earlier.any(test => test.is_void()))
+}
+
 // Brings the waiting trays' shelves into line with what the robot says.
 pub fn Book.update_shelves(edit self, seen: [Shelf], held: [Text]) {
   claim @has_room_for_waiting_trays(seen, held)

@@ -19,7 +19,7 @@ import ./viability { Replicates }
 claim never uses Robot.place except [chambers.place]
 claim never uses Robot.remove except [chambers.remove]
 claim never uses chambers.place except [rounds.place_waiting_trays]
-claim never uses chambers.remove except [rounds.remove_ended_trays]
+claim never uses chambers.remove except [rounds.remove_ended_trays, rounds.remove_stray_void_trays]
 claim never uses Book.record_placing except [rounds.place_waiting_trays]
 claim never uses Book.record_count except [rounds.count_due_trays]
 

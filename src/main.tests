@@ -995,3 +995,28 @@ test "two technicians can void tests at once" with scenarios {
     check_concurrent("void oat/1 --because mould", second)
   })
 }
+
+test "a void tray is removed even if it had lost its shelf, and a run waits for that"
+    with scenarios {
+  with_tool(() => {
+    Robot.temperatures = Map.of_pairs([("A1", 20)])
+    Robot.arm = :silent
+    _ = run_command("add oat -t 20 -d 7")
+    _ = run_for("lab", 1h)
+
+    // Someone moves it, and leaves a tray with a similar label in its place.
+    Robot.trays["oat/1"] = Placed { shelf: "Z9", at: Clock.now() }
+    Robot.trays["oat/01"] = Placed { shelf: "A1", at: Clock.now() }
+    _ = run_for("lab", 1h)
+    _ = run_command("void oat/1 --because moved")
+    expect not run_command("report").stdout.contains("A1")
+
+    match each(0, 1, 2) {
+      1 => Robot.held_trays.answer_next(:timed_out)
+      2 => Robot.remove.answer_next(:timed_out)
+      else => {}
+    }
+
+    expect finish_lots().stdout() == "" and Robot.trays.keys() == ["oat/01"]
+  })
+}

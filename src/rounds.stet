@@ -30,10 +30,18 @@ pub fn run(lab: Path, session: Session, pause: Duration, until_done: Bool) {
   loop {
     count_due_trays(lab, session, edit warnings)
     remove_ended_trays(lab, session, edit warnings)
-    place_waiting_trays(lab, session, edit warnings)
+    held = place_waiting_trays(lab, session, edit warnings)
     warnings = Warnings { last_round: warnings.this_round }
-    if until_done and book_file.load(lab).is_done() { return }
+    if until_done and is_done(book_file.load(lab), held) { return }
     if tasks.sleep(pause) is not :woke { return }
+  }
+}
+
+// A void tray may have no shelf kept for it, and then only the robot can say that it's out.
+fn is_done(book: Book, held: List<Text>?) -> Bool {
+  book.is_done() and match held {
+    some(labels) => book.void_trays(labels).is_empty()
+    none => not book.has_void_test()
   }
 }
 
@@ -149,7 +157,21 @@ fn remove_ended_trays(lab: Path, session: Session, edit warnings: Warnings) {
   }
 }
 
-fn place_waiting_trays(lab: Path, session: Session, edit warnings: Warnings) {
+// A tray that's moved by hand before its placing is recorded can lose its shelf, and stay in a
+// chamber.
+fn remove_stray_void_trays(book: Book, held: [Text], session: Session, edit warnings: Warnings) {
+  claim before chambers.remove(_, tray) { book.is_void(tray) }
+
+  for tray in book.void_trays(held) {
+    if book.shelf_of(tray) is not none { continue }
+    chambers.remove(session, tray) catch Trouble(e) {
+      warnings.add("couldn't remove {tray.label()}: {e.reason}")
+    }
+  }
+}
+
+// Returns the labels of the trays that the robot had beforehand, if it listed them.
+fn place_waiting_trays(lab: Path, session: Session, edit warnings: Warnings) -> List<Text>? {
   // A tray only goes to the shelf that's been saved for it.
   claim before chambers.place(_, tray, shelf, _) {
     last assign_shelves returned book and book.shelves.get(shelf) == tray
@@ -196,6 +218,11 @@ fn place_waiting_trays(lab: Path, session: Session, edit warnings: Warnings) {
       and labels == held
   }
 
+  // A stray tray is only removed if the saved book has it as void.
+  claim before remove_stray_void_trays(given, _, _, _) {
+    last assign_shelves returned book and identical(given, book)
+  }
+
   // Tests are marked by that list too.
   claim before Book.record_temperatures(_, given) {
     last chambers.shelves returned seen and given == seen
@@ -218,12 +245,14 @@ fn place_waiting_trays(lab: Path, session: Session, edit warnings: Warnings) {
     }
   }
 
-  seen = list_shelves(lab, book_file.load(lab), session, edit warnings) else return
+  seen = try list_shelves(lab, book_file.load(lab), session, edit warnings)
   held = chambers.held_trays(session) catch Trouble(e) {
-    return warnings.add("couldn't list the trays: {e.reason}")
+    warnings.add("couldn't list the trays: {e.reason}")
+    return none
   }
 
   book = assign_shelves(lab, seen, held)
+  remove_stray_void_trays(book, held, session, edit warnings)
   warn_of_missing_chambers(book, seen, edit warnings)
   var newer: Book? = none  // Placings are slow, so a test may be voided before its turn comes.
   for shelf, tray in book.shelves {
@@ -251,6 +280,8 @@ fn place_waiting_trays(lab: Path, session: Session, edit warnings: Warnings) {
 
     newer = saved
   }
+
+  held
 }
 
 fn assign_shelves(lab: Path, seen: [Shelf], held: [Text]) -> Book {
