@@ -19,6 +19,8 @@ pub table VoidRefusal | reason: LogLine {
   stands              | "it was accepted with no mark, so it stands"
 }
 
+pub data NotWithdrawn {}
+
 pub type Book {
   pub readonly lots: Map<LotName, Lot> = Map(),  // In the order that they were entered.
 
@@ -103,6 +105,16 @@ pub fn Book.void(edit self, tray: Tray, reason: Text) {
   lot.void(reason)
 }
 
+pub fn Book.rebook(edit self, name: LotName, method: Method) {
+  claim succeeds == ((old @lots).get(name) is some(lot) and lot.latest.is_void())
+  claim if succeeds { @lots[name].was_rebooked(old @lots[name], method) }
+  claim @differs_only_in(name, old self)
+
+  edit lot = @lots.get(name) else fail NotWithdrawn {}
+  if not lot.latest.is_void() { fail NotWithdrawn {} }
+  lot.rebook(method)
+}
+
 pub fn Book.is_void(self, tray: Tray) -> Bool { @test(tray) is some(test) and test.is_void() }
 
 pub spec fn Book.keeps_records_of(self, was: Book) -> Bool {
@@ -125,15 +137,15 @@ pub spec fn Book.has_latest_count(self, tray: Tray, count: Count) -> Bool {
     or @test(tray)?.stage is some(:growing(growing)) and growing.counts.last() == count
 }
 
-// Whether a tray is its lot's first, or else the one before has had a final count, on or after its
-// method's last day, that calls for a retest.
+// Whether a tray is its lot's first, or else the one before is void, or has had a final count, on
+// or after its method's last day, that calls for a retest.
 pub spec fn Book.is_called_for(self, tray: Tray) -> Bool {
   @lots.get(tray.lot) is some(lot)
     and (tray.test_number == 1
       or tray.test_number > 1
         and lot.test(tray.test_number - 1) is some(original)
         and original.stage.fits(original.method)
-        and original.calls_for_retest())
+        and (original.is_void() or original.calls_for_retest()))
 }
 
 pub fn Book.is_waiting(self, tray: Tray) -> Bool {
@@ -220,7 +232,7 @@ pub spec fn Book.has_room_for_waiting_trays(self, seen: [Shelf], held: [Text]) -
 }
 
 // Keeps a shelf for each waiting tray that one suits. Lots go in the order that they were entered,
-// so a retest comes before newer lots.
+// so a retest or a rebooked test comes before newer lots.
 pub fn Book.assign_shelves(edit self, seen: [Shelf]) {
   claim identical(@lots, old @lots)
   claim every name, tray in @shelves {

@@ -137,6 +137,7 @@ type Step =
   | look([Sight; 3])
   | advance(Slot, is_retested: Bool)  // The tray there is placed, counted or removed.
   | void(Slot)  // The test at that place in the list, even if it has no shelf.
+  | rebook(Slot, is_warm: Bool)
 
 // The model follows NOTES.md, and has a plain list of every test in the order of the lots.
 type Stage = waiting | growing | counted | void
@@ -225,6 +226,15 @@ test "the shelves are shared out as in a plain model" (steps: List<Step>) {
       :void(at) => if at < tests.size and tests[at].stage is :waiting | :growing {
         book.void(tests[at].tray, "dropped")
         tests[at].stage = :void
+      }
+      :rebook(at, is_warm) => if at < tests.size {
+        tray = tests[at].tray
+        next = Tray { ..tray, test_number: tray.test_number + 1 }
+        if tests[at].stage is :void and tests.all(one => one.tray != next) {
+          temperature = if is_warm { 25 } else { 20 }
+          book.rebook(tray.lot, Method { ..method, temperature })
+          tests.insert(at + 1, ModelTest { tray: next, temperature })
+        }
       }
     }
 

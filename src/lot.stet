@@ -1,4 +1,4 @@
-// One seed lot's way through its first test and any retests.
+// One seed lot's way through its first test, any retests and any rebookings.
 import json { Json }
 import ./viability { Replicates, Seedlings, needs_retest }
 
@@ -29,8 +29,9 @@ pub type Lot {
   pub readonly earlier: List<Test> = [],  // The tests before the latest, oldest first.
   pub readonly latest: Test,
 }
-  // A test is followed by another exactly when its final count is out of tolerance.
-  claim every test in @earlier { test.calls_for_retest() }
+  // A test is followed by a retest exactly when its final count is out of tolerance. Any other that
+  // has a successor is void.
+  claim every test in @earlier { test.calls_for_retest() != test.is_void() }
   claim not @latest.calls_for_retest()
 
   claim every test in @earlier { test.stage.fits(test.method) }
@@ -315,6 +316,18 @@ pub fn Lot.void(edit self, reason: Text) {
   claim @was_voided(old self, reason)
 
   @latest.void_reason = reason
+}
+
+// Whether all that has changed is that a new test is waiting, with this method.
+pub spec fn Lot.was_rebooked(self, was: Lot, method: Method) -> Bool {
+  @earlier == was.earlier + [was.latest] and @latest == Test { method }
+}
+
+pub fn Lot.rebook(edit self, method: Method) {
+  require @latest.is_void()
+  claim @was_rebooked(old self, method)
+
+  @earlier.push(replace(edit @latest, Test { method }))
 }
 
 fn Growing.finish(self, final_count: Count) -> Finished {

@@ -4,10 +4,10 @@ import grants
 import io
 import reopen
 import unicode
-import ./book { Book, LotExists, LotName, Tray, VoidRefusal }
+import ./book { Book, LotExists, LotName, NotWithdrawn, Tray, VoidRefusal }
 import ./book_file
 import ./chambers { Trouble }
-import ./lot { CountDays, Method }
+import ./lot { CountDays, Day, Method }
 import ./owner
 import ./report
 import ./robot { Robot, Session }
@@ -40,10 +40,11 @@ data Options {
 }
 
 type Command =
-  | add(lots: LotNames, MethodOptions)  // book a test for each of these lots
-  | void(tests: Labels, VoidOptions)    // end each of these tests, named as in oat/2
-  | run(RunOptions)                     // have the robot place, count and remove the trays
-  | report                              // list every test, with its progress or its result
+  | add(lots: LotNames, MethodOptions)     // book a test for each of these lots
+  | void(tests: Labels, VoidOptions)       // end each of these tests, named as in oat/2
+  | rebook(lots: OldNames, MethodChanges)  // book a new test for each of these withdrawn lots
+  | run(RunOptions)                        // have the robot place, count and remove the trays
+  | report                                 // list every test, with its progress or its result
 
 type LotNames = List<NewName> where it.size > 0
 
@@ -52,6 +53,7 @@ type NewName = LotName
   where not has_space_at_an_end(it), "can't begin or end with white space",
     not has_control(it), "can't have a control character, such as a line break"
 
+type OldNames = List<Text> where it.size > 0
 type Labels = List<Label> where it.size > 0
 type Label = Text where ends_in_number(it), "has to end in / and a test's number, as in oat/2"
 
@@ -76,6 +78,20 @@ data MethodOptions {
   replicates: Replicates = 4,  // how many replicates of 100 seeds
 }
 
+data MethodChanges {
+  temperature: Int?,        // the chamber's temperature, in °C (default: the void test's)
+  count_days: List<Day>,    // a day to count on, repeated for each (default: the void test's)
+  replicates: Replicates?,  // how many replicates of 100 seeds (default: the void test's)
+}
+
+fn MethodChanges.applied_to(self, method: Method) -> Method {
+  Method {
+    temperature: @temperature else method.temperature,
+    replicates: @replicates else method.replicates,
+    count_days: if @count_days.is_empty() { method.count_days } else { @count_days },
+  }
+}
+
 // A reason may begin with a dash, as in "-d 70000 was a slip". But voiding can't be undone, so
 // `--because --lab=north` counts as a missing one.
 data VoidOptions {
@@ -97,6 +113,12 @@ type Pause = Duration where it > 0s, "has to be more than 0s"
 Options is cli.Cli { lab as "--lab DIR", command as "COMMAND" }
 
 MethodOptions is cli.Cli {
+  temperature as "-t --temperature DEGREES"
+  count_days as "-d --day DAY"
+  replicates as "-r --replicates N"
+}
+
+MethodChanges is cli.Cli {
   temperature as "-t --temperature DEGREES"
   count_days as "-d --day DAY"
   replicates as "-r --replicates N"
@@ -141,16 +163,36 @@ fn void_tests(lab: Path, labels: Labels, reason: Text) {
   _ = book_file.change(lab, (edit book) => {
     var named = Set<Tray>()
     for label in labels {
-      tray = Tray.from_label(label) else fail cant_void(label, VoidRefusal.unknown.reason)
-      if named.has(tray) { fail cant_void(label, "it's named twice") }
-      book.void(tray, reason) catch VoidRefusal(refusal) { fail cant_void(label, refusal.reason) }
+      tray = Tray.from_label(label) else fail cant("void", label, VoidRefusal.unknown.reason)
+      if named.has(tray) { fail cant("void", label, "it's named twice") }
+      book.void(tray, reason) catch VoidRefusal(refusal) {
+        fail cant("void", label, refusal.reason)
+      }
+
       named.add(tray)
     }
   })
 }
 
-fn cant_void(label: Str, reason: LogLine) -> error.Error {
-  error.other("can't void {label}: {reason}")
+// Rebooks all of the lots, or none.
+fn rebook_lots(lab: Path, names: OldNames, changes: MethodChanges) {
+  require_folder(lab)
+  _ = book_file.change(lab, (edit book) => {
+    var named = Set<Text>()
+    for name in names {
+      lot = book.lots.get(name) else fail cant("rebook", name, "there's no such lot")
+      if named.has(name) { fail cant("rebook", name, "it's named twice") }
+      book.rebook(name, changes.applied_to(lot.latest.method)) catch NotWithdrawn(_) {
+        fail cant("rebook", name, "its latest test isn't void")
+      }
+
+      named.add(name)
+    }
+  })
+}
+
+fn cant(command: Literal, name: Str, reason: LogLine) -> error.Error {
+  error.other("can't {command} {name}: {reason}")
 }
 
 // A run has both its lab and its robot to itself, since it acts on what it last saw of each.
@@ -188,6 +230,7 @@ fn perform(lab: Path, command: Command) {
   match command {
     :add(names, options) => add_lots(lab, names, options)
     :void(labels, options) => void_tests(lab, labels, options.reason.text())
+    :rebook(names, changes) => rebook_lots(lab, names, changes)
     :run(options) => run_robot(lab, options)
     :report => {
       require_folder(lab)
@@ -198,7 +241,7 @@ fn perform(lab: Path, command: Command) {
 
 fn main() -> u8 {
   options = cli.read<Options>("germinate") catch e { return cli.report(e) }
-  if options.command is :add(_, _)
+  if options.command is :add(_, _) | :rebook(_, _)
       and digits_after_day(Env.args().map(word => "{word}")) is some(name) {
     return cli.report(
       cli.invalid(
