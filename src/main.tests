@@ -9,7 +9,7 @@ import server/scenarios {
 }
 import ./book { Shelf }
 import ./fake_robot { Arm, FakeRobot, Placed, Slow, Unreliable }
-import ./lot { Lot, Method }
+import ./lot { Lot, Method, Test }
 import ./robot { Robot }
 import ./viability
 
@@ -1133,5 +1133,84 @@ test "two technicians can rebook at once" with scenarios {
     _ = run_command("add oat -t 20 -d 7")
     _ = run_command("void oat/1 --because mould")
     check_concurrent("rebook oat -t 25", each("rebook oat -r 2", "void oat/2 --because dry"))
+  })
+}
+
+type LabStep =
+  | round  // A run has one round, and is killed. Then a day passes.
+  | void(Slot)
+  | rebook(Slot, Replicates)
+
+type LabSteps = List<LabStep> where it.size <= 12
+
+// The fake fails this test if a shelf gets two trays.
+test "however tests are voided and rebooked, a void one never changes, and no tray is left" (
+  steps: LabSteps,
+) with scenarios {
+  sim.allow_panics(1000)
+  with Robot = Unreliable {} {
+    with_tool(() => {
+      _ = run_command("add lot0 lot1 lot2 -t 20 -d 1 -d 2 -r 2")
+      var voided = Map<Text, Test>()
+      for step in steps {
+        match step {
+          :round => {
+            _ = run_for("lab", 1h)
+            wait(23h)
+          }
+          :void(slot) => {
+            lot = saved_lot("lot{slot}")
+            label = "lot{slot}/{lot.latest_number()}"
+            status = statuses()[label]
+            is_refused =
+              status.starts_with("void") or status.starts_with("accepted") and not status.has('(')
+            expect run_command("void {label} --because mould").exit_code
+              == if is_refused { 1 } else { 0 }
+            if not is_refused { voided[label] = Test { ..lot.latest, void_reason: "mould" } }
+          }
+          :rebook(slot, replicates) => {
+            is_withdrawn = voided.has("lot{slot}/{saved_lot("lot{slot}").latest_number()}")
+            expect run_command("rebook lot{slot} -r {replicates}").exit_code
+              == if is_withdrawn { 0 } else { 1 }
+          }
+        }
+      }
+
+      expect start_command("run --robot robot --every 24h --until-done").wait_for_exit(24h * 1000)
+        == 0
+      for label, status in statuses() {
+        expect status.starts_with(if voided.has(label) { "void: mould" } else { "accepted" })
+      }
+
+      for label, test in voided {
+        tray = Tray.from_label(label) else panic("it's a test's label")
+        expect saved_lot(tray.lot).test(tray.test_number) == test
+      }
+    })
+  }
+
+  expect Robot.trays.is_empty()
+}
+
+test "a voiding beside a run leaves no tray behind, through a kill, a power cut or a bad disk"
+    with scenarios {
+  set_time_limit(120s)
+  with_tool(() => {
+    Robot.temperatures = Map.of_pairs([("A1", 20)])
+    _ = run_command("add oat -t 20 -d 70000")
+    _ = run_command("add rye -t 20 -d 1")
+    simulate(() => {
+      running = start_command("run --robot robot --every 24h --until-done")
+      wait(each(0s, 1h))
+      _ = run_command("void oat/1 --because slip")
+      _ = running.wait_for_exit(24h * 4)
+      running.signal(:kill)
+      wait(1s)
+    })
+
+    _ = run_command("void oat/1 --because slip")
+    _ = finish_lots()
+    expect Robot.trays.is_empty()
+    expect statuses()["oat/1"] == "void: slip" and statuses()["rye/1"].starts_with("accepted")
   })
 }
