@@ -91,7 +91,7 @@ pub fn Book.void(edit self, tray: Tray, reason: Text) {
     == ((old @lots).get(tray.lot) is some(lot)
       and tray.test_number == lot.latest_number()
       and not lot.latest.is_void()
-      and not lot.latest.stands())
+      and not lot.latest.is_sound())
 
   claim if succeeds { @lots[tray.lot].was_voided(old @lots[tray.lot], reason) }
   claim @differs_only_in(tray.lot, old self)
@@ -137,10 +137,11 @@ pub spec fn Book.has_latest_count(self, tray: Tray, count: Count) -> Bool {
     or @test(tray)?.stage is some(:growing(growing)) and growing.counts.last() == count
 }
 
-// Whether a tray is its lot's first, or else the one before is void, or has had a final count, on
-// or after its method's last day, that calls for a retest.
+// Whether a tray's test is booked, and is its lot's first, or else the one before is void, or has
+// had a final count, on or after its method's last day, that calls for a retest.
 pub spec fn Book.is_called_for(self, tray: Tray) -> Bool {
   @lots.get(tray.lot) is some(lot)
+    and tray.test_number <= lot.latest_number()
     and (tray.test_number == 1
       or tray.test_number > 1
         and lot.test(tray.test_number - 1) is some(original)

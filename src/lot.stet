@@ -38,8 +38,8 @@ pub type Lot {
   claim @latest.stage.fits(@latest.method)
 
   // A sound result is never void.
-  claim every test in @earlier { not (test.is_void() and test.stands()) }
-  claim not (@latest.is_void() and @latest.stands())
+  claim every test in @earlier { not (test.is_void() and test.is_sound()) }
+  claim not (@latest.is_void() and @latest.is_sound())
 
   claim every method { @keeps_records_of(old self) }
 
@@ -114,8 +114,14 @@ pub fn Finished.fell_from(self) -> Count? {
 
 // Returns the day of the final count, if that was a day or more late.
 pub fn Finished.late_day(self, method: Method) -> Int? {
+  claim (result is none) == @was_on_time(method)
+
   day = (@final_count.at - @placed_at).seconds() / 24h.seconds()
   if day > method.final_day() { day } else { none }
+}
+
+spec fn Finished.was_on_time(self, method: Method) -> Bool {
+  any day in method.count_days { @final_count.at - @placed_at - 24h < 24h * day }
 }
 
 spec fn Finished.ended_below(self, count: Count) -> Bool {
@@ -179,7 +185,16 @@ pub fn Test.is_growing(self) -> Bool { @stage is :growing(_) and not @is_void() 
 pub fn Test.has_ended(self) -> Bool { @stage is :finished(_) or @is_void() }
 
 // Whether the test has had its final count, and has no mark.
+pub spec fn Test.is_sound(self) -> Bool {
+  @stage is :finished(done)
+    and done.was_on_time(@method)
+    and done.wrong_temperature is none
+    and every count in done.early_counts { not done.ended_below(count) }
+}
+
 pub fn Test.stands(self) -> Bool {
+  claim result == @is_sound()
+
   @stage is :finished(done)
     and done.late_day(@method) is none
     and done.wrong_temperature is none

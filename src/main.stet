@@ -28,6 +28,8 @@ claim never uses Book.record_temperatures except [rounds.list_shelves, rounds.pl
 claim never uses Book.record_removal except [rounds.remove_ended_trays]
 claim never uses Book.free_lost_shelves except [rounds.place_waiting_trays]
 claim never uses Book.assign_shelves except [rounds.place_waiting_trays]
+claim never uses Book.void except [void_tests]
+claim never uses Book.rebook except [rebook_lots]
 
 // run_robot takes its locks and its robot, and lets the robot's library have its folder. rounds.run
 // claims the rest.

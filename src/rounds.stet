@@ -182,9 +182,9 @@ fn place_waiting_trays(lab: Path, session: Session, edit warnings: Warnings) -> 
     last assign_shelves returned book and book.is_called_for(tray) and not book.was_placed(tray)
   }
 
-  // No seeds are sown for a test that was void when the book was last saved.
+  // No seeds are sown for a test that was void when the round gave out the shelves.
   claim before chambers.place(_, tray, _, _) {
-    last book_file.change returned saved and not saved.is_void(tray)
+    last assign_shelves returned book and not book.is_void(tray)
   }
 
   // The robot's latest list didn't have another tray on that shelf, whoever it belongs to.
@@ -270,6 +270,7 @@ fn place_waiting_trays(lab: Path, session: Session, edit warnings: Warnings) -> 
       if not latest.is_void(tray) { latest.record_placing(tray, placed_at) }
     })
 
+    prove saved.was_placed(tray) or saved.is_void(tray)
     if not saved.is_void(tray) {
       announce(placed_at, "placed {tray.label()} on {shelf}")
 
