@@ -254,11 +254,11 @@ fn place_waiting_trays(lab: Path, session: Session, edit warnings: Warnings) -> 
   book = assign_shelves(lab, seen, held)
   remove_stray_void_trays(book, held, session, edit warnings)
   warn_of_missing_chambers(book, seen, edit warnings)
-  var newer: Book? = none  // Placings are slow, so a test may be voided before its turn comes.
+  var voided = List<Tray>()  // Placings are slow, so a test may be voided before its turn comes.
   for shelf, tray in book.shelves {
     invariant last assign_shelves returned saved and identical(saved, book)
 
-    if not book.is_waiting(tray) or newer?.is_void(tray) == true { continue }
+    if not book.is_waiting(tray) or voided.has(tray) { continue }
     placed_at = chambers.place(session, tray, shelf, book.method_of(tray)) catch Trouble(e) {
       warnings.add("couldn't place {tray.label()} on {shelf}: {e.reason}")
       continue
@@ -271,15 +271,12 @@ fn place_waiting_trays(lab: Path, session: Session, edit warnings: Warnings) -> 
     })
 
     prove saved.was_placed(tray) or saved.is_void(tray)
-    if not saved.is_void(tray) {
-      announce(placed_at, "placed {tray.label()} on {shelf}")
+    voided = saved.shelves.values().filter(kept_for => saved.is_void(kept_for))
+    if saved.is_void(tray) { continue }
+    announce(placed_at, "placed {tray.label()} on {shelf}")
 
-      // If an earlier placing gave no answer, the tray was already growing when its shelf was
-      // listed.
-      check_temperatures(lab, saved, seen, edit warnings)
-    }
-
-    newer = saved
+    // If an earlier placing gave no answer, the tray was already growing when its shelf was listed.
+    check_temperatures(lab, saved, seen, edit warnings)
   }
 
   held
