@@ -1,7 +1,7 @@
 # Notes
 
 ## Open questions
-They keep the numbers that the owner knows them by.
+The number is the one that the owner knows it by.
 - **6. What's fit for sale?** SPEC.md gives no minimum, so the tool reports viability and leaves the verdict to the lab.
 
 ## Rules that must always hold

@@ -7,7 +7,7 @@ It puts each lot's tray on a free shelf at the right temperature, has it counted
 
 **The tolerance tables need checking against a published copy.** They were worked out by Miles's formula for a two-way test at 2.5%, on which ISTA's are based, and rounding may move a row's edge by one. The closest calls are two replicates at a mean of 80% or 21% (12, all but 13), and four at 67% or 34% (18, all but 19). At a mean of 1% they allow more than the formula: 4 for three replicates in place of 2, and 5 for four in place of 3.
 
-NOTES.md has the other rules, and the open questions.
+NOTES.md has the other rules, and the open question.
 
 ## Running it
 `stet build` needs Linux and Python 3.11, and writes tmp/main, with tmp/main.foreign beside it. This rehearses two lots, on a clock that moves six hours each round:
@@ -26,14 +26,26 @@ The report is:
     oat  2            89 93 92 92  92%        accepted: spread 4 is within 11 for a mean of 92%
     rye  1            59 64 59 59  60%        accepted: spread 5 is within 19 for a mean of 60%
 
-In a lab, leave `run --robot DIR` running, and use `add` and `report` beside it. It can be stopped and started at any time, and a second `run` for the same lab or robot is refused. The records are in lab/book.json, or the folder that `--lab` names. `add` and `run` create a lab's folder, but `report` refuses one that doesn't exist. `run` refuses a robot's folder that's missing or empty, and may leave a missing one behind, empty. For the stand-in, a setup.json of `{}` is enough. The exit code is 2 for a wrong command line, and 1 for a command that's refused or fails. The top of robot/labrobot.py lists the stand-in's settings.
+In a lab, leave `run --robot DIR` running, and use the other commands beside it. It can be stopped and started at any time, and a second `run` for the same lab or robot is refused. The records are in lab/book.json, or the folder that `--lab` names. `add` and `run` create a lab's folder, but the other commands refuse one that doesn't exist. `run` refuses a robot's folder that's missing or empty, and may leave a missing one behind, empty. For the stand-in, a setup.json of `{}` is enough. The exit code is 2 for a wrong command line, and 1 for a command that's refused or fails. The top of robot/labrobot.py lists the stand-in's settings.
 
 `add` exits with 2, and adds nothing, if a name begins or ends with white space, has a control character, or is all digits and comes straight after a day. So write `-d 4 -d 7` for two days, and `add 1042 -t 20 -d 7` for a lot that's a number. Records that already have such names still open and run.
 
+Records from before there was `void` still open. The next command that saves them, even a `run` with nothing to do, rewrites them in a form that an older build refuses.
+
+### Voiding and rebooking
+    germinate void oat/2 rye/1 --because 'set up wrongly'
+    germinate rebook oat rye -t 20
+
+`void` ends each test for good. It has to be its lot's latest, and be waiting, growing, or accepted with a mark. An accepted test with no mark stands. The report keeps a void test's latest count and its marks, gives it no viability, and says `void: REASON`. The next round has the robot remove its tray. Its lot is then withdrawn: the name stays taken, and `--until-done` waits only for the tray to be out.
+
+`rebook` books a new test for each withdrawn lot, in the lot's old place in the queue. It has the void test's method, except for any `-t`, `-d` or `-r`, which are read as in `add`. Days that are given replace all of the old ones.
+
+Both print nothing and need no robot. If either refuses a test or a lot, it names that, exits with 1 and changes nothing. `void` exits with 2 for a label that doesn't end in `/` and digits, or a reason that's missing, is blank, begins or ends with white space, or has a control character.
+
 ### Marks
-A test's status ends with any of these, in this order. They're for the lab to judge, and change no viability and no retest.
+A test's status ends with any of these, in this order. They're for the lab to judge, and change no viability and no retest, but they let an accepted test be voided.
 - `(counted late, on day 9)`: the final count was a day or more late.
-- `(chamber was at 45 °C)`: the robot listed the growing tray's shelf at another temperature than the method's. `run` checks that each round, before it counts, and warns too. Of several temperatures, this is the furthest from the method's, and on a tie the first seen. An unlisted shelf or a failed list marks nothing, and a retest starts unmarked.
+- `(chamber was at 45 °C)`: the robot listed the growing tray's shelf at another temperature than the method's. `run` checks that each round, before it counts, and warns too. Of several temperatures, this is the furthest from the method's, and on a tie the first seen. An unlisted shelf or a failed list marks nothing, and a retest or a rebooked test starts unmarked.
 - `(count fell from 80 82)`: some replicate's final count is lower than it was at an earlier count. This is the latest such count.
 
 ### A robot belongs to one lab
@@ -54,38 +66,49 @@ That's the first lab that's run on it, and `run` for any other exits with 1 and 
 - A shelf is kept for one tray at most, and a tray has one shelf at most.
 - A tray is only given a shelf that the robot has just listed as empty and at the method's temperature, and that isn't being kept for another. When shelves are given out, no waiting tray is left without one while there's such a shelf.
 - The robot is only told to place a tray on the shelf that's been saved for it, and never if its latest list had another tray there. That shelf was on the list, unless the robot says that it already has the tray.
-- Once a tray is recorded as placed, it keeps its shelf until it has had its final count and the robot has said that it's out. Before it's placed, it only loses the shelf if the robot lists another tray there, lists it as empty at another temperature, or has neither the shelf nor the tray.
+- Once a tray is recorded as placed, or is void, it keeps its shelf until it has had its final count or been voided, and the robot has said that it's out. While it's waiting, it only loses the shelf if the robot lists another tray there, lists it as empty at another temperature, or has neither the shelf nor the tray.
 
 **Retests**
 - The robot isn't told to place a retest until the saved records have its original's final count, dated on or after the last day and out of tolerance.
-- It isn't told to place a tray that's recorded as placed, or to remove one that has no final count.
+- It isn't told to place a tray that's recorded as placed, or to remove one that has no final count and isn't void.
+
+**Voiding and rebooking**
+- The book lets a test be voided exactly when it's its lot's latest, isn't void, and isn't an accepted test with no mark. No book has a void test that's accepted with no mark.
+- A void test's viability cell in the report is empty.
+- Voiding changes nothing but that test's reason. No command saves a book in which a void test has changed, so it gains no count or mark.
+- The book lets a lot be rebooked exactly when its latest test is void. That adds one waiting test, and changes no other test, no shelf and no lot's place in the queue.
+- A void test is given no shelf, and the robot isn't told to place one that was void when the round gave out the shelves.
+- `run` never voids or rebooks a test.
 
 **Marks**
 - A chamber's mark is a temperature, other than the method's, that the robot listed for that growing tray's shelf. Marking changes nothing else, so no count, viability or retest. A test starts unmarked.
 - A round asks for the list before it counts. Whenever it gets one, each growing tray's mark is brought at least as far out as its shelf was listed, and is saved, unless the run stops first.
 - No command saves a book in which a mark has gone, or has changed to a temperature that's no further from the method's.
 - The count that a test fell from is the latest in which some replicate was above its final count, and there's none only if no replicate ever was.
+- A final count is late exactly when it comes 24 hours or more after the method's last day began.
 
 **Records**
-- Each count that's accepted from the robot is saved for the tray that was counted, with its date and numbers unchanged, unless the run stops first. So is each placing that the robot confirms, with the robot's date. Neither changes another lot or any shelf.
-- No command saves a book that has lost or altered a lot's method, a date or a count that the file had.
+- Each count that's accepted from the robot is saved for the tray that was counted, with its date and numbers unchanged, unless the test is void by then or the run stops first. So is each placing that the robot confirms, with the robot's date. Neither changes another lot or any shelf.
+- No command saves a book that has lost or altered a test's method, a date or a count that the file had.
 
 ### Where the proofs stop
 - They're about what the tool asks of the robot and what it saves. Nothing is proved about the Python code, and the robot's clock, list and answers are taken at their word. So it's up to the robot to refuse a shelf that someone has filled since its list.
-- They speak of the book as a round last read or saved it. That it's read back as it was saved, and that no other `run` uses the lab or the robot meanwhile, is only tested.
+- They speak of the book as a round last read or saved it. That it's read back as it was saved, that an older one is converted with nothing lost, and that no other `run` uses the lab or the robot meanwhile, is only tested.
 - They don't say that the rounds get a test done, since a tool that never called the robot would break none of them. That's only tested.
 - A tray is known by its label alone. It's proved that no session opens until the robot's owner has been checked, but the check itself is only tested.
 - Nobody sees a chamber's temperature between rounds, or while `run` is stopped.
 
 ## What's checked at run time
 - The robot has to return one count for each replicate, from 0 to the number of seeds. Otherwise nothing is recorded, and the tray is counted again.
-- Whenever book.json is read, it's refused as damaged unless the retests follow the tolerances, each count has its method's replicates, no final count is early, each kept shelf is for a test that's been booked, no tray has two shelves and each growing tray has one.
-- As each step is saved, its tray has to be at the right stage in the latest book, or the run stops.
+- Whenever book.json is read, it's refused as damaged unless the retests follow the tolerances, each count has its method's replicates, no final count is early, no void test is an accepted one with no mark, each kept shelf is for a test that's been booked, no tray has two shelves and each growing tray has one.
+- As each step is saved, its tray has to be at the right stage in the latest book, or the run stops. If it's void, the step is dropped.
 
 ## What's only tested
 - The numbers in the tolerance tables, against the formula that they come from, and that the means 0%, 1% and 100% use the last row.
 - That every lot gets its result, and that the robot's own shelves never hold two trays. These are tested against a robot that crashes and hangs, with shelves that come and go, and through kills, power cuts and a failing disk.
 - That the session carries on after the Python process really dies at any call, and that the robot gets no second call while one hangs. The second is tested on src/robot.py alone, without the ten-minute wait.
+- That every void tray is removed, even if it's voided as it's placed or counted, has lost its shelf, or the run is killed.
+- How `void` and `rebook` read their labels, names and reasons, which method a rebooked test gets, and that each is all or nothing.
 - That only the first lab gets a robot, however folders are spelled, copied or swapped, and if two start at once.
 - That a missing folder, or a robot's empty one, is refused and nothing is written, which names `add` refuses, and the warning about a chamber.
 - That a round counts the trays that are due, the order of lots, that no two trays share a label, commands that run at once, and the report, including the viability and the marks that it prints.
