@@ -32,7 +32,12 @@ pub fn change<E>(lab: Path, apply: readonly fn(edit Book) fails E) -> Book {
     changed = if saved is some(bytes) { decode(bytes) } else { Book.new() }
     apply(edit changed)
     json.encode(changed).into_bytes()
-  })
+  }) catch e {
+    // A refusal such as "it's already void" may rest on a save that was killed before it was
+    // synced.
+    io.sync(lab)
+    fail e
+  }
 
   changed
 }

@@ -1214,3 +1214,13 @@ test "a voiding beside a run leaves no tray behind, through a kill, a power cut 
     expect statuses()["oat/1"] == "void: slip" and statuses()["rye/1"].starts_with("accepted")
   })
 }
+
+test "a test that's said to be void already stays void through a power cut" with scenarios {
+  with_tool(() => {
+    _ = run_command("add oat -t 20 -d 7")
+    simulate(() => { _ = run_command("void oat/1 --because slip") })
+    again = run_command("void oat/1 --because slip")
+    expect again.exit_code == 0 or again.stderr.contains("already void")
+    expect statuses()["oat/1"] == "void: slip"
+  })
+}
