@@ -2,7 +2,7 @@
 
 ## Open questions
 The number is the one that the owner knows it by.
-- **6. What's fit for sale?** SPEC.md gives no minimum, so the tool reports viability and leaves the verdict to the lab.
+- **10. Should a test that's both out of tolerance and below its minimum be retested?** The ticket on minimums ends a lot's testing when its mean is below the minimum, to save shelves. But SPEC.md books a retest exactly when the spread is too wide (rule 2), and the ticket doesn't name that rule. So here the retest is booked, and takes a shelf, and the verdict on sale waits for an accepted test. With a minimum of 85%, `70 90 80 80` is retested, and the lot may then turn out fit. Ending its testing there would mean changing that rule in SPEC.md.
 
 ## Rules that must always hold
 1. Viability is the mean of the replicates' percentages, rounded half up to a whole percent.
@@ -13,10 +13,13 @@ The number is the one that the owner knows it by.
 6. A crash, of the robot's library or of the tool, loses no lot and no recorded count, and the work carries on.
 7. A lab never counts or removes another lab's tray, unless someone has handed the robot over.
 8. A test is marked exactly when its chamber was seen at the wrong temperature while it grew, or its final count fell, and no crash or later round loses a mark.
-9. A mark never changes a viability, or whether a retest is booked.
+9. A mark never changes a viability, a verdict on sale, or whether a retest is booked.
 10. A void test never gives a viability, and an accepted test with no mark can never be voided.
 11. No void tray is left in a chamber, whenever the voiding or a crash comes.
 12. Neither `void` nor `rebook` loses or alters any test's method, dates, counts or marks.
+13. No lot is called fit for sale with a viability below its test's minimum.
+14. A void test never shows a verdict on sale.
+15. A lab that gives no minimum gets the same answers as before.
 
 ## Other rules
 - The robot is the stand-in, robot/labrobot.py. A real library behind src/robot.py would have to know the time and which tray is on each shelf, even after a crash or in a chamber that's out of use.
@@ -32,7 +35,7 @@ The number is the one that the owner knows it by.
 - Day N begins N times 24 hours after the tray was placed, by the robot's clock. Times are shown in UTC.
 - Each count is of all seedlings so far. Only the final one decides viability and retests.
 - If count days are missed, one count is taken for them all. A final count that's a day or more late still stands, and the report marks it.
-- A test that's out of tolerance shows its mean, but gives the lot no viability.
+- A test that's out of tolerance shows its mean, but gives the lot no viability and no verdict on sale.
 - A call to the robot that fails, crashes or takes over 10 minutes is tried again each round, with no limit, while other trays carry on. So a tray that's lost, or can't be placed, is tried until its test is voided. Its warning is logged when the problem begins. But while a call is still hanging, the robot is given no other.
 - A library that hangs isn't restarted, since its arm may still be moving. It's only connected again after its process has died, so a call that hangs for good holds up every tray, with warnings, until someone restarts `run`.
 - A tray that hasn't been placed gets a new shelf if another tray or temperature turns up on its own, or the robot stops listing that. It keeps an unlisted shelf only if the robot says that it has the tray, as after a placing that gave no answer.
@@ -52,3 +55,5 @@ The number is the one that the owner knows it by.
 - If a test is voided while the robot is placing or counting its tray, nothing is recorded or printed from that answer.
 - A rebooked test has the void test's method, except for the options given. Days that are given replace all of the old ones. It starts unmarked, and doesn't wait for the void tray to be out.
 - Each test is judged, marked and shown by its own method.
+- A minimum is part of a test's method, and is optional. `rebook` can give one or change it, but can't take it away.
+- An accepted test that has a minimum makes its lot fit for sale if its viability is at or above that, and unfit if it's below. Either ends the lot's testing, unless the test has a mark and is voided and rebooked.
