@@ -4,8 +4,14 @@ import ./viability { Replicates, Seedlings, needs_retest }
 
 pub type Day = Int where it >= 1, "has to be 1 or more"
 pub type CountDays = List<Day> where it.size > 0, "is needed at least once"
+pub type Minimum = Int where 1 <= it <= 100, "has to be from 1 to 100"
 
-pub data Method { temperature: Int, replicates: Replicates, count_days: CountDays }
+pub data Method {
+  temperature: Int,
+  replicates: Replicates,
+  count_days: CountDays,
+  minimum: Minimum? = none,  // The lowest viability that's fit for sale.
+}
 
 // Seedlings are counted from the start of the test, so a count includes the earlier ones.
 pub data Count { at: Moment, seedlings: Seedlings }

@@ -7,7 +7,7 @@ import unicode
 import ./book { Book, LotExists, LotName, NotWithdrawn, Tray, VoidRefusal }
 import ./book_file
 import ./chambers { Trouble }
-import ./lot { CountDays, Day, Method }
+import ./lot { CountDays, Day, Method, Minimum }
 import ./owner
 import ./report
 import ./robot { Robot, Session }
@@ -78,12 +78,14 @@ data MethodOptions {
   temperature: Int,  // the chamber's temperature, in °C
   count_days: CountDays,  // a day to count on, repeated for each. The latest is the final count
   replicates: Replicates = 4,  // how many replicates of 100 seeds
+  minimum: Minimum?,  // the lowest viability that's fit for sale (default: no verdict on sale)
 }
 
 data MethodChanges {
   temperature: Int?,        // the chamber's temperature, in °C (default: the void test's)
   count_days: List<Day>,    // a day to count on, repeated for each (default: the void test's)
   replicates: Replicates?,  // how many replicates of 100 seeds (default: the void test's)
+  minimum: Minimum?,        // the lowest viability that's fit for sale (default: the void test's)
 }
 
 fn MethodChanges.applied_to(self, method: Method) -> Method {
@@ -91,6 +93,7 @@ fn MethodChanges.applied_to(self, method: Method) -> Method {
     temperature: @temperature else method.temperature,
     replicates: @replicates else method.replicates,
     count_days: if @count_days.is_empty() { method.count_days } else { @count_days },
+    minimum: @minimum else method.minimum,
   }
 }
 
@@ -118,12 +121,14 @@ MethodOptions is cli.Cli {
   temperature as "-t --temperature DEGREES"
   count_days as "-d --day DAY"
   replicates as "-r --replicates N"
+  minimum as "-m --minimum PERCENT"
 }
 
 MethodChanges is cli.Cli {
   temperature as "-t --temperature DEGREES"
   count_days as "-d --day DAY"
   replicates as "-r --replicates N"
+  minimum as "-m --minimum PERCENT"
 }
 
 VoidOptions is cli.Cli { reason as "--because REASON" }
@@ -149,8 +154,8 @@ fn require_folder(folder: Path) {
 
 // Adds all of the lots, or none.
 fn add_lots(lab: Path, names: LotNames, options: MethodOptions) {
-  MethodOptions { temperature, replicates, count_days } = options
-  method = Method { temperature, replicates, count_days }
+  MethodOptions { temperature, replicates, count_days, minimum } = options
+  method = Method { temperature, replicates, count_days, minimum }
   io.make_folders(lab)
   _ = book_file.change(lab, (edit book) => {
     for name in names { book.add(name, method) }

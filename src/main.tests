@@ -9,7 +9,7 @@ import server/scenarios {
 }
 import ./book { Shelf }
 import ./fake_robot { Arm, FakeRobot, Placed, Slow, Unreliable }
-import ./lot { Lot, Method, Test }
+import ./lot { Lot, Method, Minimum, Test }
 import ./robot { Robot }
 import ./viability
 
@@ -761,6 +761,7 @@ table Piece       | words: Str | is_day: Bool = false {
   joined_long_day | "--day=4"  | true
   temperature     | "-t 20"
   replicates      | "-r2"
+  minimum         | "-m 85"
   lab             | "--lab lab"
   digits          | "10"
   digits_and_more | "10a"
@@ -1222,5 +1223,39 @@ test "a test that's said to be void already stays void through a power cut" with
     again = run_command("void oat/1 --because slip")
     expect again.exit_code == 0 or again.stderr.contains("already void")
     expect statuses()["oat/1"] == "void: slip"
+  })
+}
+
+test "a minimum has to be a whole number from 1 to 100" with scenarios {
+  with_tool(() => {
+    _ = run_command("add oat -t 20 -d 7")
+    _ = run_command("void oat/1 --because mould")
+    before = read_file("lab/book.json")
+    (command, name) = each(("add rye -t 20 -d 7", "rye"), ("rebook oat", "oat"))
+    option = each("-m", "--minimum")
+    for wrong in ["0", "101", "-85", "85.5", "85%", "high", "''", "", "99999999999999999999"] {
+      expect refusal("{command} {option} {wrong}").contains("--minimum")
+      expect read_file("lab/book.json") == before
+    }
+
+    minimum = each(1, 100)
+    expect run_command("{command} {option} {minimum}") == CommandResult {}
+    expect saved_lot(name).latest.method.minimum == minimum
+  })
+}
+
+test "a lot's later tests keep its minimum, unless rebook gives another" with scenarios {
+  with_tool(() => {
+    (added, first): (Str, Minimum?) = each(("", none), ("-m 75", 75))
+    (changes, second): (Str, Minimum?) = each(("", first), ("-d 2", first), ("-m 60", 60))
+    for tray in ["oat/1", "oat/3"] { Robot.counts[tray] = [70, 90] }
+    _ = run_command("add oat -t 20 -d 1 -r 2 {added}")
+    _ = run_for("lab", 25h)
+    _ = run_command("void oat/2 --because mould")
+    _ = run_command("rebook oat {changes}")
+    _ = finish_lots()
+    lot = saved_lot("oat")
+    expect (lot.earlier + [lot.latest]).map(test => test.method.minimum)
+      == [first, first, second, second]
   })
 }
