@@ -1,6 +1,6 @@
 // One seed lot's way through its first test, any retests and any rebookings.
 import json { Json }
-import ./viability { Replicates, Seedlings, needs_retest }
+import ./viability { Replicates, Seedlings, mean, needs_retest }
 
 pub type Day = Int where it >= 1, "has to be 1 or more"
 pub type CountDays = List<Day> where it.size > 0, "is needed at least once"
@@ -30,6 +30,9 @@ pub type Stage = waiting | growing(Growing) | finished(Finished)
 
 // A void test stays at the stage that it had reached.
 pub data Test { method: Method, stage: Stage = :waiting, void_reason: Text? = none }
+
+// A verdict on sale, with the minimum that the lot was held to.
+pub type Sale = fit(Minimum) | unfit(Minimum)
 
 pub type Lot {
   pub readonly earlier: List<Test> = [],  // The tests before the latest, oldest first.
@@ -205,6 +208,15 @@ pub fn Test.stands(self) -> Bool {
     and done.late_day(@method) is none
     and done.wrong_temperature is none
     and done.fell_from() is none
+}
+
+// A test that's out of tolerance gives no viability to judge, however low its mean, so the verdict
+// waits for its retest.
+pub fn Test.sale(self) -> Sale? {
+  minimum = try @method.minimum
+  :finished(done) = @stage else return none
+  if @is_void() or needs_retest(done.final_count.seedlings) { return none }
+  if mean(done.final_count.seedlings) >= minimum { :fit(minimum) } else { :unfit(minimum) }
 }
 
 pub fn Lot.new(method: Method) -> Lot {

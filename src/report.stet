@@ -49,7 +49,7 @@ fn test_cells(test: Test) -> List<Text> {
       // The mean of a rejected test is no result, so it's kept out of that column.
       counts = done.final_count.seedlings
       viability = if needs_retest(counts) { "" } else { "{mean(counts)}%" }
-      [seedlings, viability, "{verdict(counts)}{marks}"]
+      [seedlings, viability, "{verdict(counts)}{sale_verdict(test)}{marks}"]
     }
   }
 }
@@ -70,6 +70,14 @@ pub fn verdict(seedlings: Seedlings) -> Text {
     "retest booked: spread {spread(seedlings)} exceeds {allowed}"
   } else {
     "accepted: spread {spread(seedlings)} is within {allowed}"
+  }
+}
+
+pub fn sale_verdict(test: Test) -> Text {
+  match test.sale() {
+    some(:fit(minimum)) => ", fit for sale: meets the minimum of {minimum}%"
+    some(:unfit(minimum)) => ", unfit: below the minimum of {minimum}%"
+    none => ""
   }
 }
 

@@ -1,5 +1,5 @@
 import ./book { Shelf }
-import ./lot { Count }
+import ./lot { Count, Minimum }
 import ./viability { Percent }
 
 fn day(number: Int) -> Moment { Moment.epoch() + 24h * number }
@@ -49,9 +49,10 @@ test "a test has the marks that it's earned, in order, and nothing else in its r
   last: [Level; 3],
   is_late: Bool,
   was_hot: Bool,
+  minimum: Minimum?,
 ) {
   var book = Book.new()
-  book.add("oat", Method { temperature: 20, replicates: 3, count_days: [1, 2, 3, 4, 7] })
+  book.add("oat", Method { temperature: 20, replicates: 3, count_days: [1, 2, 3, 4, 7], minimum })
   tray = Tray { lot: "oat", test_number: 1 }
   shelf = Shelf { name: "A1", temperature: 20, tray: none }
   book.assign_shelves([shelf])
@@ -89,9 +90,10 @@ test "a void test keeps its count and its marks, and only a marked result can be
   last: [Level; 3]?,
   is_late: Bool,
   was_hot: Bool,
+  minimum: Minimum?,
 ) {
   var book = Book.new()
-  book.add("oat", Method { temperature: 20, replicates: 3, count_days: [4, 7] })
+  book.add("oat", Method { temperature: 20, replicates: 3, count_days: [4, 7], minimum })
   tray = Tray { lot: "oat", test_number: 1 }
   shelf = Shelf { name: "A1", temperature: 20, tray: none }
   book.assign_shelves([shelf])

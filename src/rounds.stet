@@ -126,7 +126,13 @@ fn count_due_trays(lab: Path, session: Session, edit warnings: Warnings) {
     })
 
     if saved.is_void(tray) { continue }
-    verdict = if saved.has_final_count(tray) { ", {report.verdict(count.seedlings)}" } else { "" }
+    test = saved.test(tray) else panic("a tray's test is in the book")
+    verdict = if saved.has_final_count(tray) {
+      ", {report.verdict(count.seedlings)}{report.sale_verdict(test)}"
+    } else {
+      ""
+    }
+
     announce(count.at, "counted {tray.label()}: {report.list_counts(count.seedlings)}{verdict}")
   }
 }
