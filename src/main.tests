@@ -271,7 +271,7 @@ test "a count of more seedlings than seeds isn't recorded, and the tray is count
 }
 
 // The counts of a lot's first test. Any retest has 90 in each replicate.
-data Sample { counts: [Near; 4], replicates: Replicates, is_warm: Bool }
+data Sample { counts: [Near; 4], replicates: Replicates, is_warm: Bool, minimum: Near? }
 type Near = Int where 70 <= it <= 100
 type Samples = List<Sample> where 1 <= it.size <= 5
 
@@ -285,6 +285,12 @@ fn expected_result(counts: [Int]) -> (Int, Bool) {
   (mean, counts.any(high => counts.any(low => high - low > allowed)))
 }
 
+fn expected_sale(viability: Int, minimum: Int?) -> Text {
+  percent = minimum else return ""
+  if viability < percent { return ", unfit: below the minimum of {percent}%" }
+  ", fit for sale: meets the minimum of {percent}%"
+}
+
 test "however the library crashes or hangs, each lot gets the right result" (samples: Samples)
     with scenarios {
   sim.allow_panics(1000)
@@ -293,18 +299,30 @@ test "however the library crashes or hangs, each lot gets the right result" (sam
     with_tool(() => {
       for index, sample in samples {
         temperature = if sample.is_warm { 25 } else { 20 }
-        _ = run_command("add lot{index} -t {temperature} -d 4 -d 7 -r {sample.replicates}")
+        m = sample.minimum.map(percent => "-m {percent}") else ""
+        _ = run_command("add lot{index} -t {temperature} -d 4 -d 7 -r {sample.replicates} {m}")
       }
 
       running = start_command("run --robot robot --every 24h --until-done")
       expect running.wait_for_exit(24h * 1000) == 0
+      printed = running.stdout()
       rows = run_command("report").stdout.lines().map(line => line.words().map(word => "{word}"))
       for index, sample in samples {
         (mean, is_retested) = expected_result(sample.seedlings())
         tests = rows.filter(row => row[0] == "lot{index}")
         expect tests.size == if is_retested { 2 } else { 1 }
-        expect tests[tests.size - 1][2 + sample.replicates]
-          == "{if is_retested { 90 } else { mean }}%"
+        result = if is_retested { 90 } else { mean }
+        expect tests[tests.size - 1][2 + sample.replicates] == "{result}%"
+
+        // Only the accepted test has a verdict on sale, in the report and in its last line.
+        for at, row in tests {
+          sale = if at == tests.size - 1 { expected_sale(result, sample.minimum) } else { "" }
+          ending = "for a mean of {if at == 0 { mean } else { 90 }}%{sale}"
+          expect row.join(" ").cut_text(" (").0.ends_with(ending)
+          counted = printed.lines().filter(line => line.contains("counted lot{index}/{at + 1}:"))
+          expect counted[counted.size - 1].ends_with(ending)
+          expect counted[..counted.size - 1].all(line => not line.has(','))
+        }
       }
     })
   }
