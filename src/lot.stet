@@ -210,13 +210,41 @@ pub fn Test.stands(self) -> Bool {
     and done.fell_from() is none
 }
 
+pub spec fn Test.viability(self) -> Int? {
+  :finished(done) = @stage else return none
+  if @is_void() or @calls_for_retest() { none } else { mean(done.final_count.seedlings) }
+}
+
 // A test that's out of tolerance gives no viability to judge, however low its mean, so the verdict
 // waits for its retest.
 pub fn Test.sale(self) -> Sale? {
+  // Marks have no part in it.
+  claim result
+    == if @method.minimum is some(minimum) and @viability() is some(percent) {
+      some(if percent < minimum { Sale.unfit(minimum) } else { Sale.fit(minimum) })
+    } else {
+      none
+    }
+
+  // Rounding never sells a lot that's more than half a point short, or condemns one that isn't.
+  claim if result is some(sale) {
+    @stage is :finished(done)
+      and @method.minimum is some(minimum)
+      and (sale is :fit(_))
+        == (2 * done.final_count.seedlings.sum()
+          >= (2 * minimum - 1) * done.final_count.seedlings.size)
+  }
+
   minimum = try @method.minimum
   :finished(done) = @stage else return none
   if @is_void() or needs_retest(done.final_count.seedlings) { return none }
   if mean(done.final_count.seedlings) >= minimum { :fit(minimum) } else { :unfit(minimum) }
+}
+
+// A lot never has two verdicts, and one that has a verdict has no test waiting or growing.
+pub proof fn verdict_ends_testing(lot: Lot) {
+  claim every test in lot.earlier { test.sale() is none }
+  claim if lot.latest.sale() is not none { lot.latest.has_ended() }
 }
 
 pub fn Lot.new(method: Method) -> Lot {

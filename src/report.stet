@@ -28,6 +28,22 @@ fn tray_cells(book: Book, tray: Tray) -> List<Text> {
 fn test_cells(test: Test) -> List<Text> {
   claim if test.is_void() { result[1] == "" }
 
+  // A void test's status has only its reason and its marks, so no verdict on sale.
+  claim if test.void_reason is some(reason) {
+    result[2] == match test.stage {
+      :waiting => "void: {reason}"
+      :growing(growing) => "void: {reason}{chamber_mark(growing.wrong_temperature)}"
+      :finished(done) => "void: {reason}{final_marks(done, test.method)}"
+    }
+  }
+
+  // A verdict on sale comes before the marks, and beside the viability that was judged.
+  claim if test.viability() is some(percent) { result[1] == "{percent}%" }
+  claim if not test.is_void() and test.stage is :finished(done) {
+    result[2]
+      == "{verdict(done.final_count.seedlings)}{sale_verdict(test)}{final_marks(done, test.method)}"
+  }
+
   (seedlings, marks): (Text, Text) = match test.stage {
     :waiting => ("", "")
     :growing(growing) => (
@@ -74,6 +90,12 @@ pub fn verdict(seedlings: Seedlings) -> Text {
 }
 
 pub fn sale_verdict(test: Test) -> Text {
+  claim (result == "") == (test.method.minimum is none or test.viability() is none)
+  claim if test.method.minimum is some(minimum) and test.viability() is some(percent) {
+    result.starts_with(", fit for sale") == (percent >= minimum)
+      and result.starts_with(", unfit") == (percent < minimum)
+  }
+
   match test.sale() {
     some(:fit(minimum)) => ", fit for sale: meets the minimum of {minimum}%"
     some(:unfit(minimum)) => ", unfit: below the minimum of {minimum}%"

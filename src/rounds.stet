@@ -108,6 +108,13 @@ fn count_due_trays(lab: Path, session: Session, edit warnings: Warnings) {
     }
   }
 
+  // A verdict on sale is only announced for the tray that was counted, as its test has been saved.
+  claim before report.sale_verdict(test) {
+    last chambers.count(_, tray, _) returned _
+      and last book_file.change returned saved
+      and saved.test(tray) == test
+  }
+
   book = book_file.load(lab)
   _ = list_shelves(lab, book, session, edit warnings)
   now = chambers.now(session) catch Trouble(e) {
