@@ -55,5 +55,5 @@ The number is the one that the owner knows it by.
 - If a test is voided while the robot is placing or counting its tray, nothing is recorded or printed from that answer.
 - A rebooked test has the void test's method, except for the options given. Days that are given replace all of the old ones. It starts unmarked, and doesn't wait for the void tray to be out.
 - Each test is judged, marked and shown by its own method.
-- A minimum is part of a test's method, and is optional. `rebook` can give one or change it, but can't take it away.
+- A minimum is part of a test's method, and is optional. `rebook` can give one or change it, but can't take it away. If `-m` is repeated, only the last is read, as with `-t` and `-r`.
 - An accepted test that has a minimum makes its lot fit for sale if its viability is at or above that, and unfit if it's below. Either ends the lot's testing, unless the test has a mark and is voided and rebooked.

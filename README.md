@@ -1,7 +1,7 @@
 # germinate
 
 Schedules germination tests on a lab robot, and works out each seed lot's viability.
-It puts each lot's tray on a free shelf at the right temperature, has it counted on the method's days, and books a retest if the final counts disagree by more than the tolerance table allows.
+It puts each lot's tray on a free shelf at the right temperature, has it counted on the method's days, and books a retest if the final counts disagree by more than the tolerance table allows. Given the crop's minimum, it says whether the lot is fit for sale.
 
 **The robot here is a stand-in** (robot/labrobot.py), which makes its counts up. src/robot.py is where the real library goes.
 
@@ -32,18 +32,31 @@ In a lab, leave `run --robot DIR` running, and use the other commands beside it.
 
 Records from before there was `void` still open. The next command that saves them, even a `run` with nothing to do, rewrites them in a form that an older build refuses.
 
+### Fit for sale
+    germinate add oat rye -t 20 -d 7 --minimum 85
+
+`add` and `rebook` take `-m PERCENT` or `--minimum PERCENT`, a whole number from 1 to 100. Anything else exits with 2 and changes nothing. It's part of the method, so the lot's later tests keep it, unless `rebook` gives another. When a test is accepted, its viability is compared with its minimum. One of these then ends the line that `run` prints, and follows the status in the report, before any marks:
+- `, fit for sale: meets the minimum of 85%`
+- `, unfit: below the minimum of 85%`
+
+Either way, the lot's testing has ended, and its viability is shown. A verdict isn't a mark, so an unfit test with no mark can't be voided. There's no verdict for an early count, a void test or a test with no minimum.
+
+**A test that's out of tolerance is retested even if its mean is below the minimum,** and gets no verdict itself. NOTES.md asks about that.
+
+Once the records have a minimum, an older build refuses them as damaged, and changes nothing. So restart any older `run` with this build before you give one.
+
 ### Voiding and rebooking
     germinate void oat/2 rye/1 --because 'set up wrongly'
     germinate rebook oat rye -t 20
 
 `void` ends each test for good. It has to be its lot's latest, and be waiting, growing, or accepted with a mark. An accepted test with no mark stands. The report keeps a void test's latest count and its marks, gives it no viability, and says `void: REASON`. The next round has the robot remove its tray. Its lot is then withdrawn: the name stays taken, and `--until-done` waits only for the tray to be out.
 
-`rebook` books a new test for each withdrawn lot, in the lot's old place in the queue. It has the void test's method, except for any `-t`, `-d` or `-r`, which are read as in `add`. Days that are given replace all of the old ones.
+`rebook` books a new test for each withdrawn lot, in the lot's old place in the queue. It has the void test's method, except for any `-t`, `-d`, `-r` or `-m`, which are read as in `add`. Days that are given replace all of the old ones.
 
 Both print nothing and need no robot. If either refuses a test or a lot, it names that, exits with 1 and changes nothing. `void` exits with 2 for a label that doesn't end in `/` and digits, or a reason that's missing, is blank, begins or ends with white space, or has a control character.
 
 ### Marks
-A test's status ends with any of these, in this order. They're for the lab to judge, and change no viability and no retest, but they let an accepted test be voided.
+A test's status ends with any of these, in this order. They're for the lab to judge, and change no viability, retest or verdict on sale, but they let an accepted test be voided.
 - `(counted late, on day 9)`: the final count was a day or more late.
 - `(chamber was at 45 °C)`: the robot listed the growing tray's shelf at another temperature than the method's. `run` checks that each round, before it counts, and warns too. Of several temperatures, this is the furthest from the method's, and on a tie the first seen. An unlisted shelf or a failed list marks nothing, and a retest or a rebooked test starts unmarked.
 - `(count fell from 80 82)`: some replicate's final count is lower than it was at an earlier count. This is the latest such count.
@@ -61,6 +74,12 @@ That's the first lab that's run on it, and `run` for any other exits with 1 and 
 - A lot gets a retest exactly when a final count's spread exceeds the tolerance for its mean and number of replicates. A spread of 4 or less never gets one, nor does a mean of 0% or 100%, and a spread over 20 always does.
 - A count is final exactly when it's dated on or after the method's last day. Every recorded count has its method's number of replicates.
 - A tray's next count falls due on the earliest of its days that hasn't had one.
+
+**Fit for sale**
+- A test has a verdict on sale exactly when it has a minimum, is accepted and isn't void. The verdict is fit if its viability is at or above its minimum, and unfit if it's below, whatever its marks.
+- Only a lot's latest test can have a verdict, so a lot that has one has no test waiting or growing.
+- In the report, the verdict comes between a finished test's status and its marks, beside the viability that was judged. A void test's status has only its reason and its marks.
+- The verdict that `run` works out for a count is that of the counted tray's test, as it was just saved. Putting it in the printed line is only tested.
 
 **Shelves**
 - A shelf is kept for one tray at most, and a tray has one shelf at most.
@@ -109,6 +128,7 @@ That's the first lab that's run on it, and `run` for any other exits with 1 and 
 - That the session carries on after the Python process really dies at any call, and that the robot gets no second call while one hangs. The second is tested on src/robot.py alone, without the ten-minute wait.
 - That every void tray is removed, even if it's voided as it's placed or counted, has lost its shelf, or the run is killed.
 - How `void` and `rebook` read their labels, names and reasons, which method a rebooked test gets, and that each is all or nothing.
+- How `-m` is read, which minimum a rebooked test gets, the minimum that a verdict quotes, and that a lab with no minimum gets the same answers as before.
 - That only the first lab gets a robot, however folders are spelled, copied or swapped, and if two start at once.
 - That a missing folder, or a robot's empty one, is refused and nothing is written, which names `add` refuses, and the warning about a chamber.
-- That a round counts the trays that are due, the order of lots, that no two trays share a label, commands that run at once, and the report, including the viability and the marks that it prints.
+- That a round counts the trays that are due, the order of lots, that no two trays share a label, commands that run at once, and the rest of the report, including its layout and the marks that it prints.
