@@ -69,6 +69,8 @@ That's the first lab that's run on it, and `run` for any other exits with 1 and 
 - A robot that was last run before there were owners has none yet. If two labs took turns on it, see that only one's trays are in it before the next run.
 
 ## What's proved
+The *book* is the lab's records, in book.json. A *round* is one pass of `run`, which counts, removes and places trays. A shelf is *kept* for a tray when the book reserves it for that tray.
+
 **Results**
 - Viability is the mean of the replicates, rounded half up.
 - A lot gets a retest exactly when a final count's spread exceeds the tolerance for its mean and number of replicates. A spread of 4 or less never gets one, nor does a mean of 0% or 100%, and a spread over 20 always does.
@@ -79,17 +81,18 @@ That's the first lab that's run on it, and `run` for any other exits with 1 and 
 - A test has a verdict on sale exactly when it has a minimum, is accepted and isn't void. The verdict is fit if its viability is at or above its minimum, and unfit if it's below, whatever its marks.
 - Only a lot's latest test can have a verdict, so a lot that has one has no test waiting or growing.
 - In the report, the verdict comes between a finished test's status and its marks, beside the viability that was judged. A void test's status has only its reason and its marks.
-- The verdict that `run` works out for a count is that of the counted tray's test, as it was just saved. Putting it in the printed line is only tested.
+- After a count, `run` takes the verdict from that tray's test, as it has just been saved. Printing it is only tested.
 
 **Shelves**
 - A shelf is kept for one tray at most, and a tray has one shelf at most.
-- A tray is only given a shelf that the robot has just listed as empty and at the method's temperature, and that isn't being kept for another. When shelves are given out, no waiting tray is left without one while there's such a shelf.
-- The robot is only told to place a tray on the shelf that's been saved for it, and never if its latest list had another tray there. That shelf was on the list, unless the robot says that it already has the tray.
-- Once a tray is recorded as placed, or is void, it keeps its shelf until it has had its final count or been voided, and the robot has said that it's out. While it's waiting, it only loses the shelf if the robot lists another tray there, lists it as empty at another temperature, or has neither the shelf nor the tray.
+- A tray is only given a shelf that the robot has just listed as empty and at the method's temperature, and that isn't kept for another. When shelves are given out, no waiting tray is left without one while such a shelf is spare.
+- The robot is only told to place a tray on the shelf that's kept for it, and never if its latest list had another tray there. The shelf has to be on that list, unless the robot says that it already has the tray.
+- A placed or void tray keeps its shelf until its test has ended and the robot has said that it's out.
+- A waiting tray only loses its shelf if the robot lists another tray there, lists it as empty at another temperature, or has neither the shelf nor the tray.
 
 **Retests**
 - The robot isn't told to place a retest until the saved records have its original's final count, dated on or after the last day and out of tolerance.
-- It isn't told to place a tray that's recorded as placed, or to remove one that has no final count and isn't void.
+- It isn't told to place a tray that's recorded as placed. It's only told to remove one that has had its final count or is void.
 
 **Voiding and rebooking**
 - The book lets a test be voided exactly when it's its lot's latest, isn't void, and isn't an accepted test with no mark. No book has a void test that's accepted with no mark.
@@ -100,10 +103,10 @@ That's the first lab that's run on it, and `run` for any other exits with 1 and 
 - `run` never voids or rebooks a test.
 
 **Marks**
-- A chamber's mark is a temperature, other than the method's, that the robot listed for that growing tray's shelf. Marking changes nothing else, so no count, viability or retest. A test starts unmarked.
-- A round asks for the list before it counts. Whenever it gets one, each growing tray's mark is brought at least as far out as its shelf was listed, and is saved, unless the run stops first.
+- A chamber's mark is a temperature, other than the method's, that the robot listed for the shelf kept for that growing tray. Marking changes nothing else, so no count, viability or retest. A test starts unmarked.
+- If a round gets a list with a wrong temperature for the shelf kept for a growing tray, the test's mark is at least that far from the method's temperature. The mark is saved, unless the run stops first. That every round asks for the list before it counts is only tested.
 - No command saves a book in which a mark has gone, or has changed to a temperature that's no further from the method's.
-- The count that a test fell from is the latest in which some replicate was above its final count, and there's none only if no replicate ever was.
+- A count fell exactly when some replicate was higher at an earlier count than at the final one. The count that it fell from is the latest such count.
 - A final count is late exactly when it comes 24 hours or more after the method's last day began.
 
 **Records**
@@ -112,9 +115,11 @@ That's the first lab that's run on it, and `run` for any other exits with 1 and 
 
 ### Where the proofs stop
 - They're about what the tool asks of the robot and what it saves. Nothing is proved about the Python code, and the robot's clock, list and answers are taken at their word. So it's up to the robot to refuse a shelf that someone has filled since its list.
-- They speak of the book as a round last read or saved it. That it's read back as it was saved, that an older one is converted with nothing lost, and that no other `run` uses the lab or the robot meanwhile, is only tested.
+- **They go by where the book says that a tray is.** One that's moved by hand is still marked by its old shelf, so it can grow in a hot chamber and get no mark (REVIEWS.md, bug 2). Nor is a tray marked until its placing has been recorded.
+- They're about the book as a round last read or saved it. It's only tested that the book is read back as it was saved, that an older one is converted with nothing lost, and that no other `run` uses the lab or the robot meanwhile. A book.json that has gone missing is taken for an empty one.
+- Those about the report cover one test's viability and status. That these are printed beside the right lot and test is only tested.
 - They don't say that the rounds get a test done, since a tool that never called the robot would break none of them. That's only tested.
-- A tray is known by its label alone. It's proved that no session opens until the robot's owner has been checked, but the check itself is only tested.
+- A tray is known by its label alone. It's proved that `run` checks the robot's owner before it connects, but the check itself is only tested. **It's only made as `run` starts,** so stop `run` before you move, replace or relink a lab's folder. Otherwise the lab that takes its place can count and remove the old one's trays (REVIEWS.md, bug 1).
 - Nobody sees a chamber's temperature between rounds, or while `run` is stopped.
 
 ## What's checked at run time
@@ -123,12 +128,12 @@ That's the first lab that's run on it, and `run` for any other exits with 1 and 
 - As each step is saved, its tray has to be at the right stage in the latest book, or the run stops. If it's void, the step is dropped.
 
 ## What's only tested
-- The numbers in the tolerance tables, against the formula that they come from, and that the means 0%, 1% and 100% use the last row.
+- The numbers in the tolerance tables, against the formula that they come from, and which table and row a count gets, including the last row for means of 0%, 1% and 100%.
 - That every lot gets its result, and that the robot's own shelves never hold two trays. These are tested against a robot that crashes and hangs, with shelves that come and go, and through kills, power cuts and a failing disk.
 - That the session carries on after the Python process really dies at any call, and that the robot gets no second call while one hangs. The second is tested on src/robot.py alone, without the ten-minute wait.
 - That every void tray is removed, even if it's voided as it's placed or counted, has lost its shelf, or the run is killed.
 - How `void` and `rebook` read their labels, names and reasons, which method a rebooked test gets, and that each is all or nothing.
 - How `-m` is read, which minimum a rebooked test gets, the minimum that a verdict quotes, and that a lab with no minimum gets the same answers as before.
-- That only the first lab gets a robot, however folders are spelled, copied or swapped, and if two start at once.
+- That only the first lab gets a robot, however folders are spelled, copied or swapped between runs, and if two start at once.
 - That a missing folder, or a robot's empty one, is refused and nothing is written, which names `add` refuses, and the warning about a chamber.
 - That a round counts the trays that are due, the order of lots, that no two trays share a label, commands that run at once, and the rest of the report, including its layout and the marks that it prints.
