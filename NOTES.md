@@ -31,6 +31,8 @@ The number is the one that the owner knows it by.
 - A lot's name can be entered only once, even if the lot has been withdrawn. A command that repeats a name adds none of its lots. Names are compared exactly, so case and spaces count.
 - In a new name, white space is any of Unicode's, and so are control characters, along with its line and paragraph separators. Digits are 0 to 9. A name after `--` isn't straight after a day.
 - Waiting lots get shelves in the order that they were entered, so a retest or a rebooked test goes before newer lots. A retest uses its original's method.
+- Each reading of a chamber is rounded half up to a whole degree, and that's its temperature for placing, warnings and marks. Up means warmer, so -4.5 is -4.
+- A shelf whose reading isn't a usable number counts as unlisted, with a warning that names it. That's any text, even `"20"`, a true or false, NaN, an infinity or a number beyond 64 bits. If the shelf is also listed with a usable reading and a tray, that listing still counts.
 - A lot waits, with a warning, until a chamber is at exactly its temperature. `--until-done` waits for it too.
 - Day N begins N times 24 hours after the tray was placed, by the robot's clock. Times are shown in UTC.
 - Each count is of all seedlings so far. Only the final one decides viability and retests.

@@ -55,6 +55,9 @@ Once the records have a minimum, an older build refuses them as damaged, and cha
 
 Both print nothing and need no robot. If either refuses a test or a lot, it names that, exits with 1 and changes nothing. `void` exits with 2 for a label that doesn't end in `/` and digits, or a reason that's missing, is blank, begins or ends with white space, or has a control character.
 
+### Temperatures
+Each of the robot's readings is rounded half up to a whole degree, for placing, warnings and marks. So 19.5, 20.0 and 20.4 are all 20 °C, and 45.5 is 46 °C. A shelf whose reading isn't a usable number counts as unlisted, so it gets no tray and marks none. `run` names it in a warning, and carries on with the others.
+
 ### Marks
 A test's status ends with any of these, in this order. They're for the lab to judge, and change no viability, retest or verdict on sale, but they let an accepted test be voided.
 - `(counted late, on day 9)`: the final count was a day or more late.

@@ -2,8 +2,9 @@
 import glue
 import runtime
 import tasks
-import ./book { Shelf, Tray }
+import ./book { Tray }
 import ./lot { Count, Method }
+import ./readings { ShelfList }
 import ./robot { Robot, Session }
 import ./viability { Percent, seeds_per_replicate }
 
@@ -26,13 +27,13 @@ pub fn now(session: Session) -> Moment {
   }
 }
 
-pub fn shelves(session: Session) -> List<Shelf> {
+pub fn shelves(session: Session) -> ShelfList {
   claim if succeeds {
-    any Robot.shelves(_) returned :ok(seen) { seen == result }
+    any Robot.shelves(_) returned :ok(listings) { readings.of(listings) == result }
   }
 
   match contained(() => session.shelves()) {
-    :ok(seen) => seen
+    :ok(listings) => readings.of(listings)
     :failed(e) => fail refused(e)
     :timed_out | :canceled | :malformed => fail no_answer()
   }

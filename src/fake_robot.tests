@@ -1,8 +1,7 @@
 // A robot on the simulated clock, which fails the test if it's asked to do harm.
 import glue
 import tasks
-import ./book { Shelf }
-import ./robot { Photograph, Robot, Session }
+import ./robot { Listing, Photograph, Robot, Session }
 
 pub data Placed { shelf: Text, at: Moment }
 
@@ -28,7 +27,11 @@ pub FakeRobot is Robot {
 
   fn shelves(self, _session: Session) -> Robot.shelves {
     if not @can_list { return :failed(glue.LibraryError { message: "no list" }) }
-    :ok(@temperatures.map((name, temperature) => Shelf { name, temperature, tray: @tray_on(name) }))
+    :ok(@temperatures.map((name, degrees) => Listing {
+      name,
+      reading: F64(degrees),
+      tray: @tray_on(name),
+    }))
   }
 
   fn held_trays(self, _session: Session) -> Robot.held_trays { :ok(@trays.keys()) }

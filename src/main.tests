@@ -7,10 +7,9 @@ import server/scenarios {
   CommandResult, HostProcess, check_all_or_nothing, check_concurrent, main_host, read_file,
   run_command, start_command, wait, write_file,
 }
-import ./book { Shelf }
 import ./fake_robot { Arm, FakeRobot, Placed, Slow, Unreliable }
 import ./lot { Lot, Method, Minimum, Test }
-import ./robot { Robot }
+import ./robot { Listing, Robot }
 import ./viability
 
 with Robot = FakeRobot {}
@@ -657,9 +656,9 @@ test "a chamber is checked even if the robot's other calls fail" with scenarios 
     // These are the round's two lists, of which one has the shelf three times.
     (first, second): (List<Int>, List<Int>) = each(([45], []), ([], [45]), ([20, 45, 30], []))
     for answer in [first, second] {
-      Robot.shelves.answer_next(:ok(answer.map(temperature => Shelf {
+      Robot.shelves.answer_next(:ok(answer.map(degrees => Listing {
         name: "A1",
-        temperature,
+        reading: F64(degrees),
         tray: "oat/1",
       })))
     }

@@ -1,9 +1,21 @@
 """Answers robot.stet with the lab robot's library."""
 import threading
 from contextlib import contextmanager
+from decimal import Decimal
+from numbers import Real
 
 import labrobot
-from stet import Photograph, Shelf
+from stet import Listing, Photograph
+
+
+def _number(reading):
+    """Returns a float or None, since one value of any other type would spoil the whole list."""
+    if isinstance(reading, bool) or not isinstance(reading, (Real, Decimal)):
+        return None
+    try:
+        return float(reading)
+    except (OverflowError, ValueError):
+        return None
 
 
 class Session:
@@ -39,7 +51,7 @@ class Session:
 
     def shelves(self):
         with self._robot() as robot:
-            return [Shelf(name, temperature, tray) for name, temperature, tray in robot.shelves()]
+            return [Listing(name, _number(value), tray) for name, value, tray in robot.shelves()]
 
     def held_trays(self):
         with self._robot() as robot:

@@ -1,10 +1,12 @@
 // The lab robot's Python library. robot.py answers the port.
 import glue
 import grants
-import ./book { Shelf }
 
 // Long enough for the arm to cross the room and photograph a tray.
 const time_limit = 10m
+
+// `reading` is the shelf's temperature in °C, or none if the library gave no number.
+pub data Listing { name: Text, reading: F64?, tray: Text? }
 
 pub data Photograph { at: Moment, seedlings: List<Int> }
 
@@ -22,7 +24,7 @@ pub port Robot {
   // The robot says when trays were placed and counted, so its clock also says when they're due.
   Session.now(self) within time_limit -> ok(Moment) | failed(glue.LibraryError)
 
-  Session.shelves(self) readonly within time_limit -> ok(List<Shelf>) | failed(glue.LibraryError)
+  Session.shelves(self) readonly within time_limit -> ok(List<Listing>) | failed(glue.LibraryError)
 
   // The label of every tray that's in a chamber, even on a shelf that's no longer listed.
   Session.held_trays(self) readonly within time_limit -> ok(List<Text>) | failed(glue.LibraryError)

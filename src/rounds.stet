@@ -48,22 +48,27 @@ fn is_done(book: Book, held: List<Text>?) -> Bool {
 // Every list is checked for temperatures, whatever it's wanted for.
 fn list_shelves(lab: Path, book: Book, session: Session, edit warnings: Warnings) -> List<Shelf>? {
   claim before Book.record_temperatures(_, given) {
-    last chambers.shelves returned seen and given == seen
+    last chambers.shelves returned list and given == list.shelves
   }
 
   claim if succeeds {
-    after chambers.shelves returned seen {
-      book.has_marks_for(seen) or any book_file.change returned saved { saved.has_marks_for(seen) }
+    after chambers.shelves returned list {
+      book.has_marks_for(list.shelves)
+        or any book_file.change returned saved { saved.has_marks_for(list.shelves) }
     }
   }
 
-  seen = chambers.shelves(session) catch Trouble(e) {
+  list = chambers.shelves(session) catch Trouble(e) {
     warnings.add("couldn't list the shelves: {e.reason}")
     return none
   }
 
-  check_temperatures(lab, book, seen, edit warnings)
-  seen
+  for name in list.unreadable {
+    warnings.add("shelf {name} has no usable temperature, so it counts as unlisted")
+  }
+
+  check_temperatures(lab, book, list.shelves, edit warnings)
+  list.shelves
 }
 
 fn check_temperatures(lab: Path, book: Book, seen: [Shelf], edit warnings: Warnings) {
@@ -202,16 +207,16 @@ fn place_waiting_trays(lab: Path, session: Session, edit warnings: Warnings) -> 
 
   // The robot's latest list didn't have another tray on that shelf, whoever it belongs to.
   claim before chambers.place(_, tray, name, _) {
-    last chambers.shelves returned seen and every shelf in seen {
+    last chambers.shelves returned list and every shelf in list.shelves {
       shelf.name != name or shelf.tray is none or shelf.tray == tray.label()
     }
   }
 
   // That list had the shelf, unless the robot already has the tray and is only being asked again.
   claim before chambers.place(_, tray, name, _) {
-    last chambers.shelves returned seen
+    last chambers.shelves returned list
       and last chambers.held_trays returned held
-      and (held.has(tray.label()) or any shelf in seen { shelf.name == name })
+      and (held.has(tray.label()) or any shelf in list.shelves { shelf.name == name })
   }
 
   // A tray is sown by its own test's method.
@@ -221,13 +226,13 @@ fn place_waiting_trays(lab: Path, session: Session, edit warnings: Warnings) -> 
 
   // Shelves are given and taken away by what the robot has just said.
   claim before Book.assign_shelves(_, given) {
-    last chambers.shelves returned seen and given == seen
+    last chambers.shelves returned list and given == list.shelves
   }
 
   claim before Book.free_lost_shelves(_, given, labels) {
-    last chambers.shelves returned seen
+    last chambers.shelves returned list
       and last chambers.held_trays returned held
-      and given == seen
+      and given == list.shelves
       and labels == held
   }
 
@@ -238,7 +243,7 @@ fn place_waiting_trays(lab: Path, session: Session, edit warnings: Warnings) -> 
 
   // Tests are marked by that list too.
   claim before Book.record_temperatures(_, given) {
-    last chambers.shelves returned seen and given == seen
+    last chambers.shelves returned list and given == list.shelves
   }
 
   claim before list_shelves(_, given, _, _) {

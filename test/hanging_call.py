@@ -27,7 +27,7 @@ CALLS = {
 
 # A test passes the connection that it wants in place of the robot's folder.
 sys.modules["labrobot"] = SimpleNamespace(connect=lambda connection: connection)
-sys.modules["stet"] = SimpleNamespace(Photograph=Mock(), Shelf=Mock())
+sys.modules["stet"] = SimpleNamespace(Listing=Mock(), Photograph=Mock())
 Session = runpy.run_path(str(Path(__file__).resolve().parent.parent / "src/robot.py"))["Session"]
 
 
