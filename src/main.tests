@@ -630,6 +630,64 @@ test "a test is marked with the furthest temperature that was listed while it gr
   })
 }
 
+// What's on a shelf once someone has been moving trays by hand. A stranger's has a label like ours.
+table Occupant | label: Str? {
+  nobody       | none
+  oat          | "oat/1"
+  maize        | "maize/1"
+  stranger     | "oat/01"
+}
+
+data ShelfDay { climate: Climate, occupant: Occupant }
+type Layouts = List<[ShelfDay; 3]> where it.size <= 6
+
+// A tray ends up on the last shelf that has it, or else out of the chambers.
+fn lay_out(layout: [ShelfDay; 3]) {
+  Robot.temperatures.clear()
+  Robot.trays.clear()
+  for slot, shelf in ["A1", "B1", "C1"] {
+    if layout[slot].climate.degrees is some(degrees) { Robot.temperatures[shelf] = degrees }
+    if layout[slot].occupant.label is some(tray) {
+      Robot.trays[tray] = Placed { shelf, at: Clock.now() }
+    }
+  }
+}
+
+test "wherever trays are moved, each is marked by the shelf that it's listed on, or else its own" (
+  layouts: Layouts,
+) with scenarios {
+  with_tool(() => {
+    _ = run_command("add oat -t 20 -d 7")
+    _ = run_command("add maize -t 25 -d 7")
+    _ = run_for("lab", 1h)
+    var wrong = Map<Text, List<Int>>()
+    for layout in layouts {
+      lay_out(layout)
+      logged = run_for("lab", 1h).stderr()
+      rows = run_command("report").stdout.lines()[1..]
+      var warnings = List<Text>()
+      for at, (tray, booked, wanted) in [("oat/1", "A1", 20), ("maize/1", "B1", 25)] {
+        listed = if Robot.trays.get(tray) is some(placed) {
+          Robot.temperatures.get(placed.shelf)
+        } else {
+          none
+        }
+
+        if (listed else Robot.temperatures.get(booked)) is some(degrees) and degrees != wanted {
+          wrong.get_or_insert(tray, []).push(degrees)
+          warnings.push("germinate: the chamber of {tray} is at {degrees} °C, and not {wanted} °C")
+        }
+
+        furthest = wrong.get(tray)?.sorted_by(degrees => -(degrees - wanted).abs()).first()
+        expect rows[at].cut_text(" (chamber was at ").1 == furthest.map(degrees => "{degrees} °C)")
+        expect rows[at].words().get(2) == booked
+      }
+
+      expect logged.lines().sorted().join("\n") == warnings.sorted().join("\n")
+    }
+  })
+}
+
 // Leaves oat/1 on A1 at 45 °C, with its final count due.
 fn overheat_oat() {
   _ = run_command("add oat -t 20 -d 7")
