@@ -20,6 +20,7 @@ The number is the one that the owner knows it by.
 13. No lot is called fit for sale with a viability below its test's minimum.
 14. A void test never shows a verdict on sale.
 15. A lab that gives no minimum gets the same answers as before.
+16. A growing tray that the robot lists at the wrong temperature is marked, whatever its shelf.
 
 ## Other rules
 - The robot is the stand-in, robot/labrobot.py. A real library behind src/robot.py would have to know the time and which tray is on each shelf, even after a crash or in a chamber that's out of use.
@@ -45,7 +46,8 @@ The number is the one that the owner knows it by.
 - A shelf that the robot lists more than once counts as empty only if it's empty each time.
 - `run` stops if the robot fails, crashes or takes over 10 minutes as it first connects, or if the records can't be read or saved. Only one `run` at a time can use a lab's folder, or a robot's.
 - A robot becomes a lab's as its first `run` begins, even if that then can't connect or has no lots. A lab may have had several robots.
-- A round lists the shelves before it counts and again before it places, and either list can mark a test. Every listing of a shelf counts, even one with no tray on it. The warning is logged when that temperature is first listed, and again if it comes back or `run` is restarted.
+- A round lists the shelves before it counts and again before it places, and either list can mark a test. The warning is logged when that temperature is first listed, and again if it comes back or `run` is restarted.
+- A growing tray is judged by every listing that has its exact label. If none does, it's judged by every listing of its booked shelf, whatever is on that. A tray on a shelf with no usable reading is listed nowhere.
 - A test can be marked from the round that records its placing until its final count or its voiding.
 - A list that hangs is like any other call that does, so counts wait until it has ended.
 - `run` refuses a robot's folder that's missing or empty, and writes nothing in it or the lab's. A missing one may be left behind, empty. Any entry counts, even a hidden one.

@@ -61,7 +61,7 @@ Each of the robot's readings is rounded half up to a whole degree, for placing, 
 ### Marks
 A test's status ends with any of these, in this order. They're for the lab to judge, and change no viability, retest or verdict on sale, but they let an accepted test be voided.
 - `(counted late, on day 9)`: the final count was a day or more late.
-- `(chamber was at 45 °C)`: the robot listed the growing tray's shelf at another temperature than the method's. `run` checks that each round, before it counts, and warns too. Of several temperatures, this is the furthest from the method's, and on a tie the first seen. An unlisted shelf or a failed list marks nothing, and a retest or a rebooked test starts unmarked.
+- `(chamber was at 45 °C)`: the robot listed the growing tray at another temperature than the method's, on whichever shelf. Only if it's listed nowhere does its booked shelf decide, though that's always the one in the report. `run` checks that each round, before it counts, and warns too. Of several temperatures, this is the furthest from the method's, and on a tie the first seen. An unlisted shelf or a failed list marks nothing, and a retest or a rebooked test starts unmarked.
 - `(count fell from 80 82)`: some replicate's final count is lower than it was at an earlier count. This is the latest such count.
 
 ### A robot belongs to one lab
@@ -106,8 +106,10 @@ The *book* is the lab's records, in book.json. A *round* is one pass of `run`, w
 - `run` never voids or rebooks a test.
 
 **Marks**
-- A chamber's mark is a temperature, other than the method's, that the robot listed for the shelf kept for that growing tray. Marking changes nothing else, so no count, viability or retest. A test starts unmarked.
-- If a round gets a list with a wrong temperature for the shelf kept for a growing tray, the test's mark is at least that far from the method's temperature. The mark is saved, unless the run stops first. That every round asks for the list before it counts is only tested.
+
+Here a tray's shelf is any on which the robot lists it, or if there's none, the one that's kept for it.
+- A chamber's mark is a temperature, other than the method's, that the robot listed for that growing tray's shelf. Marking changes nothing else, so no count, viability or retest. A test starts unmarked.
+- If a round gets a list with a wrong temperature for a growing tray's shelf, the test's mark is at least that far from the method's temperature. The mark is saved, unless the run stops first. That every round asks for the list before it counts is only tested.
 - No command saves a book in which a mark has gone, or has changed to a temperature that's no further from the method's.
 - A count fell exactly when some replicate was higher at an earlier count than at the final one. The count that it fell from is the latest such count.
 - A final count is late exactly when it comes 24 hours or more after the method's last day began.
@@ -118,7 +120,7 @@ The *book* is the lab's records, in book.json. A *round* is one pass of `run`, w
 
 ### Where the proofs stop
 - They're about what the tool asks of the robot and what it saves. Nothing is proved about the Python code, and the robot's clock, list and answers are taken at their word. So it's up to the robot to refuse a shelf that someone has filled since its list.
-- **They go by where the book says that a tray is.** One that's moved by hand is still marked by its old shelf, so it can grow in a hot chamber and get no mark (REVIEWS.md, bug 2). Nor is a tray marked until its placing has been recorded.
+- A tray isn't marked until its placing has been recorded.
 - They're about the book as a round last read or saved it. It's only tested that the book is read back as it was saved, that an older one is converted with nothing lost, and that no other `run` uses the lab or the robot meanwhile. A book.json that has gone missing is taken for an empty one.
 - Those about the report cover one test's viability and status. That these are printed beside the right lot and test is only tested.
 - They don't say that the rounds get a test done, since a tool that never called the robot would break none of them. That's only tested.

@@ -10,6 +10,9 @@ pub data Tray { lot: LotName, test_number: Int }
 // A shelf as the robot sees it. `tray` is a label, which may be of someone else's tray.
 pub data Shelf { name: Text, temperature: Int, tray: Text? }
 
+// A temperature that the robot's list gives for a tray.
+pub data Sighting { tray: Tray, degrees: Int }
+
 pub data LotExists { name: Text }
 
 pub table VoidRefusal | reason: LogLine {
@@ -384,41 +387,79 @@ pub fn Book.record_count(edit self, tray: Tray, count: Count) {
   lot.record_count(count)
 }
 
-// Returns the tray that's growing on this shelf, if the shelf isn't at its method's temperature.
-pub fn Book.tray_at_wrong_temperature(self, shelf: Shelf) -> Tray? {
-  tray = try @shelves.get(shelf.name)
-  if @is_growing(tray) and shelf.temperature != @method_of(tray).temperature { tray } else { none }
+// Whether a listing gives a tray's temperature. That's so if it has the tray on it. The shelf
+// that's kept for a tray only stands in if the tray is listed nowhere.
+spec fn Book.is_judged_by(self, tray: Tray, shelf: Shelf, seen: [Shelf]) -> Bool {
+  shelf.tray == tray.label()
+    or @shelves.get(shelf.name) == tray and every other in seen { other.tray != tray.label() }
 }
 
-pub fn Book.needs_mark(self, shelf: Shelf) -> Bool {
-  @tray_at_wrong_temperature(shelf) is some(tray) and @lot_of(tray).needs_mark(shelf.temperature)
+// Returns each growing tray that isn't at its method's temperature, in the order of the list.
+pub fn Book.wrong_temperatures(self, seen: [Shelf]) -> List<Sighting> {
+  claim every sighting in result {
+    @is_wrong(sighting) and any shelf in seen {
+      @is_judged_by(sighting.tray, shelf, seen) and sighting.degrees == shelf.temperature
+    }
+  }
+
+  claim every shelf in seen {
+    every _, tray in @shelves {
+      sighting = Sighting { tray, degrees: shelf.temperature }
+      if @is_judged_by(tray, shelf, seen) and @is_wrong(sighting) { result.has(sighting) }
+    }
+  }
+
+  by_label = @shelves.values().group_by(tray => tray.label())
+  listed = Set.of(seen.filter_map(shelf => shelf.tray))
+  var sightings = List<Sighting>()
+  for shelf in seen {
+    degrees = shelf.temperature
+    if shelf.tray is some(label) and by_label.get(label) is some(trays) {
+      for tray in trays { sightings.push(Sighting { tray, degrees }) }
+    }
+
+    if @shelves.get(shelf.name) is some(tray) and not listed.has(tray.label()) {
+      sightings.push(Sighting { tray, degrees })
+    }
+  }
+
+  sightings.filter(sighting => @is_wrong(sighting))
+}
+
+fn Book.is_wrong(self, sighting: Sighting) -> Bool {
+  @is_growing(sighting.tray) and sighting.degrees != @method_of(sighting.tray).temperature
+}
+
+pub fn Book.needs_mark(self, sighting: Sighting) -> Bool {
+  @lot_of(sighting.tray).needs_mark(sighting.degrees)
 }
 
 pub fn Book.record_temperatures(edit self, seen: [Shelf]) {
   claim @has_marks_for(seen)
   claim identical(@shelves, old @shelves) and @lots.keys() == (old @lots).keys()
 
-  // No lot changes but by a mark, which is a temperature that its growing tray's shelf was seen at.
+  // No lot changes but by a mark, which is a temperature that its growing tray was seen at.
   claim every name, was in old @lots { @is_same_or_marked(name, was, seen) }
 
-  for at, shelf in seen {
-    invariant @has_marks_for(seen[..at])
+  for sighting in @wrong_temperatures(seen) {
     invariant identical(@shelves, old @shelves) and @lots.keys() == (old @lots).keys()
     invariant every name, was in old @lots { @is_same_or_marked(name, was, seen) }
 
-    if @needs_mark(shelf) { @mark(@shelves[shelf.name], shelf.temperature) }
+    if @needs_mark(sighting) { @mark(sighting.tray, sighting.degrees) }
   }
 }
 
-// Whether each growing tray's mark is at least as far out as its shelf was seen to be.
+// Whether each growing tray's mark is at least as far out as the tray was seen to be.
 pub spec fn Book.has_marks_for(self, seen: [Shelf]) -> Bool {
   every shelf in seen {
-    if @shelves.get(shelf.name) is some(tray)
-        and @lots.get(tray.lot) is some(lot)
-        and tray.test_number == lot.earlier.size + 1
-        and not lot.latest.is_void()
-        and lot.latest.stage is :growing(growing) {
-      not lot.latest.method.is_further(shelf.temperature, growing.wrong_temperature)
+    every _, tray in @shelves {
+      if @is_judged_by(tray, shelf, seen)
+          and @lots.get(tray.lot) is some(lot)
+          and tray.test_number == lot.earlier.size + 1
+          and not lot.latest.is_void()
+          and lot.latest.stage is :growing(growing) {
+        not lot.latest.method.is_further(shelf.temperature, growing.wrong_temperature)
+      }
     }
   }
 }
@@ -426,10 +467,12 @@ pub spec fn Book.has_marks_for(self, seen: [Shelf]) -> Bool {
 spec fn Book.is_same_or_marked(self, name: Str, was: Lot, seen: [Shelf]) -> Bool {
   @lots.get(name) is some(lot)
     and (lot == was or any shelf in seen {
-      @shelves.get(shelf.name) is some(tray)
-        and tray.lot == name
-        and tray.test_number == was.earlier.size + 1
-        and lot.has_gained_mark(was, shelf.temperature)
+      any _, tray in @shelves {
+        @is_judged_by(tray, shelf, seen)
+          and tray.lot == name
+          and tray.test_number == was.earlier.size + 1
+          and lot.has_gained_mark(was, shelf.temperature)
+      }
     })
 }
 

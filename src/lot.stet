@@ -16,7 +16,7 @@ pub data Method {
 // Seedlings are counted from the start of the test, so a count includes the earlier ones.
 pub data Count { at: Moment, seedlings: Seedlings }
 
-// `wrong_temperature` is the furthest from the method's that the tray's shelf was seen at.
+// `wrong_temperature` is the furthest from the method's that the tray was seen at.
 pub data Growing { placed_at: Moment, counts: List<Count> = [], wrong_temperature: Int? = none }
 
 pub data Finished {

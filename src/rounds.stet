@@ -6,7 +6,7 @@
 import printf
 import system
 import tasks
-import ./book { Book, Shelf, Tray }
+import ./book { Book, Shelf, Sighting, Tray }
 import ./book_file
 import ./chambers { Trouble }
 import ./report
@@ -77,14 +77,15 @@ fn check_temperatures(lab: Path, book: Book, seen: [Shelf], edit warnings: Warni
     book.has_marks_for(seen) or any book_file.change returned saved { saved.has_marks_for(seen) }
   }
 
-  if seen.any(shelf => book.needs_mark(shelf)) {
+  wrong = book.wrong_temperatures(seen)
+  if wrong.any(sighting => book.needs_mark(sighting)) {
     _ = book_file.change(lab, (edit latest) => latest.record_temperatures(seen))
   }
 
-  for shelf in seen {
-    tray = book.tray_at_wrong_temperature(shelf) else continue
+  for sighting in wrong {
+    Sighting { tray, degrees } = sighting
     wanted = book.method_of(tray).temperature
-    warnings.add("the chamber of {tray.label()} is at {shelf.temperature} °C, and not {wanted} °C")
+    warnings.add("the chamber of {tray.label()} is at {degrees} °C, and not {wanted} °C")
   }
 }
 
