@@ -1390,3 +1390,35 @@ test "an unfit test stands, unless it has a mark" with scenarios {
     ]
   })
 }
+
+// Every name below a folder, with what each file has in it.
+fn contents_of(folder: Path) -> List<(Text, Text)> {
+  main_host().run_function(() => {
+    io
+      .walk(folder, _ => true)
+      .map(
+        entry => (entry.name, if entry.stat.kind is :file { io.read_text(entry.path) } else { "" })
+      )
+  })
+}
+
+test "a lab that has a shelf booked in one robot is refused by another" with scenarios {
+  with_tool(() => {
+    write_file("r2/setup.json", `{}`)
+    _ = run_command("add oat -t 20 -d 7")
+
+    // Unless the arm works, the shelf is booked for a test that's still waiting.
+    Robot.arm = each(Arm.all)
+    _ = run_for("lab", 1h)
+    if each(false, true) { _ = run_command("void oat/1 --because slip") }
+
+    before = contents_of(".")
+    Robot.temperatures["A1"] = 30
+    Robot.trays.clear()
+    second = start_command("run --robot r2")
+    wait(1s)
+    expect not statuses()["oat/1"].contains("chamber")
+    expect second.exit_code() == 1 and second.stderr().contains("another robot")
+    expect contents_of(".") == before and Robot.open.calls.size == 1
+  })
+}
