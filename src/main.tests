@@ -27,8 +27,8 @@ fn finish_lots() -> HostProcess {
   running
 }
 
-fn run_for(lab: Str, time: Duration) -> HostProcess {
-  running = start_command("--lab {lab} run --robot robot --every 6h")
+fn run_for(lab: Str, time: Duration, robot: Str = "robot") -> HostProcess {
+  running = start_command("--lab {lab} run --robot {robot} --every 6h")
   wait(time)
   running.signal(:kill)
   wait(1s)
@@ -485,7 +485,7 @@ fn start_lab(side: Side) {
   _ = run_command("--lab {side.name} add rye -t 20 -d 1")
 }
 
-fn copy_lab(from: Str, to: Str) {
+fn copy_folder(from: Str, to: Str) {
   main_host().run_function(() => {
     io.make_folders("./{to}")
     for name in io.list_names("./{from}") { io.copy_file("./{from}/{name}", "./{to}/{name}") }
@@ -514,7 +514,7 @@ test "whatever becomes of labs' folders, only the first lab gets to use a robot"
           )
         }
         :run_a_copy(side) => {
-          copy_lab(side.name, "copy{number}")
+          copy_folder(side.name, "copy{number}")
           ("{records[Int(side)]} copy{number}", "copy{number}", 1h)
         }
         :start_afresh(side) => {
@@ -1409,7 +1409,9 @@ test "a lab that has a shelf booked in one robot is refused by another" with sce
 
     // Unless the arm works, the shelf is booked for a test that's still waiting.
     Robot.arm = each(Arm.all)
-    _ = run_for("lab", 1h)
+    first = start_command(run_to_end)
+    wait(1h)
+    if each(false, true) { first.signal(:kill) }
     if each(false, true) { _ = run_command("void oat/1 --because slip") }
 
     before = contents_of(".")
@@ -1420,5 +1422,123 @@ test "a lab that has a shelf booked in one robot is refused by another" with sce
     expect not statuses()["oat/1"].contains("chamber")
     expect second.exit_code() == 1 and second.stderr().contains("another robot")
     expect contents_of(".") == before and Robot.open.calls.size == 1
+  })
+}
+
+type RobotEvent =
+  | run(Side, Spelling, Arm, is_long: Bool)
+  | run_a_copy(Side)
+  | start_afresh(Side)
+  | swap_folders
+  | give_away(Side)  // Another lab takes it.
+  | hand_back(Side)
+  | free_the_lab  // This also leaves it like a lab from before they kept their robots.
+  | void_a_test
+
+type RobotEvents = List<RobotEvent> where it.size <= 10
+
+fn start_robot(side: Side) {
+  main_host().run_function(() => io.remove_tree("./{side.name}"))
+  write_file("{side.name}/setup.json", `{}`)
+}
+
+fn booked_trays() -> List<Tray> {
+  main_host().run_function(() => book_file.load("lab")).shelves.values()
+}
+
+test "whatever becomes of robots' folders, a lab only changes robots with no shelf booked" (
+  events: RobotEvents,
+) with scenarios {
+  with_tool(() => {
+    for side in Side.all { start_robot(side) }
+    main_host().run_function(() => {
+      file_details.make_symlink("north", "north.link")
+      file_details.make_symlink("south", "south.link")
+    })
+
+    // The model knows a robot by which machine it is, and which folder it's in.
+    var machines = [-1, -2], given_away = Set<Int>(), in_use: Text? = none
+    for number, event in [RobotEvent.run(:north, :plain, :working, false)] + events {
+      (side, place, folder, time): (Side, Text, Text, Duration) = match event {
+        :run(side, spelling, arm, is_long) => {
+          Robot.arm = arm
+          (side, side.name, spell(side, spelling), if is_long { 73h } else { 1h })
+        }
+        :run_a_copy(side) => {
+          copy_folder(side.name, "copy{number}")
+          (side, "copy{number}", "copy{number}", 1h)
+        }
+        :start_afresh(side) => {
+          start_robot(side)
+          machines[Int(side)] = number
+          continue
+        }
+        :swap_folders => {
+          expect main_host().run_function(() => io.swap("north", "south"))
+          machines.swap(0, 1)
+          continue
+        }
+        :give_away(side) => {
+          write_file("{side.name}/owner.txt", "/elsewhere\n")
+          given_away.add(machines[Int(side)])
+          continue
+        }
+        :hand_back(side) => {
+          main_host().run_function(() => io.remove("./{side.name}/owner.txt"))
+          _ = given_away.swap_remove(machines[Int(side)])
+          continue
+        }
+        :free_the_lab => {
+          main_host().run_function(() => io.remove("lab/robot.txt"))
+          in_use = none
+          continue
+        }
+        :void_a_test => {
+          if booked_trays().first() is some(tray) {
+            _ = run_command("void {tray.label()} --because slip")
+          }
+
+          continue
+        }
+      }
+
+      _ = run_command("add lot{number} -t 20 -d 1")
+      robot = "{machines[Int(side)]} {place}"
+      is_tied = in_use is not none and in_use != robot and not booked_trays().is_empty()
+      before = contents_of(".")
+      sessions = Robot.open.calls.size
+      running = run_for("lab", time, folder)
+      if is_tied or given_away.has(machines[Int(side)]) {
+        expect Robot.open.calls.size == sessions and contents_of(".") == before
+        expect running.exit_code() == 1
+        expect running.stderr().contains(if is_tied { "another robot" } else { "another lab" })
+      } else {
+        expect Robot.open.calls.size == sessions + 1
+        in_use = robot
+      }
+    }
+  })
+}
+
+test "a lab that's started on two robots at once books shelves in just one, whatever fails"
+    with scenarios {
+  set_time_limit(120s)
+  with_tool(() => {
+    for side in Side.all { start_robot(side) }
+    _ = run_command("add oat -t 20 -d 7")
+    simulate(() => {
+      runs = Side.all.map(side => start_command("run --robot {side.name} --every 6h"))
+      wait(1h)
+      for running in runs { running.signal(:kill) }
+      wait(1s)
+    })
+
+    // If no shelf has been booked yet, the first of these books one.
+    is_booked = not booked_trays().is_empty()
+    was_taken = Side.all.map(side => read_file("{side.name}/owner.txt") is not none)
+    allowed =
+      Side.all.filter(side => not run_for("lab", 1h, side.name).stderr().contains("another robot"))
+    expect allowed.size == 1
+    if is_booked { expect was_taken[Int(allowed[0])] }
   })
 }
