@@ -11,7 +11,7 @@ The number is the one that the owner knows it by.
 4. A retest tray is never placed before its original's final count.
 5. No count is recorded that has more seedlings than seeds, or another number of replicates than its method, and no final count is taken early.
 6. A crash, of the robot's library or of the tool, loses no lot and no recorded count, and the work carries on.
-7. A lab never counts or removes another lab's tray, unless someone has handed the robot over.
+7. No test is counted, marked or removed through another lab's or robot's tray, unless someone has deliberately handed over.
 8. A test is marked exactly when its chamber was seen at the wrong temperature while it grew, or its final count fell, and no crash or later round loses a mark.
 9. A mark never changes a viability, a verdict on sale, or whether a retest is booked.
 10. A void test never gives a viability, and an accepted test with no mark can never be voided.
@@ -45,7 +45,9 @@ The number is the one that the owner knows it by.
 - A tray that's been placed keeps its shelf even if the robot sees that as empty, so one that's taken out by hand can be put back.
 - A shelf that the robot lists more than once counts as empty only if it's empty each time.
 - `run` stops if the robot fails, crashes or takes over 10 minutes as it first connects, or if the records can't be read or saved. Only one `run` at a time can use a lab's folder, or a robot's.
-- A robot becomes a lab's as its first `run` begins, even if that then can't connect or has no lots. A lab may have had several robots.
+- A robot becomes a lab's as its first `run` begins, even if that then can't connect or has no lots. It's also the robot that the lab uses from then on, unless it was refused.
+- A lab that has changed robots still owns the old one, until that's handed over.
+- `another robot` is the reason given even if that robot is also another lab's, or a `run` is going for either.
 - A round lists the shelves before it counts and again before it places, and either list can mark a test. The warning is logged when that temperature is first listed, and again if it comes back or `run` is restarted.
 - A growing tray is judged by every listing that has its exact label. If none does, it's judged by every listing of its booked shelf, whatever is on that. A tray on a shelf with no usable reading is listed nowhere.
 - A test can be marked from the round that records its placing until its final count or its voiding.

@@ -71,6 +71,14 @@ That's the first lab that's run on it, and `run` for any other exits with 1 and 
 - **To hand a robot over,** stop `run`, delete owner.txt from the robot's folder, and run the new lab. First let the old lab finish, or take its trays out, since a label doesn't say whose tray it is. A lab that has only moved can leave its trays where they are.
 - A robot that was last run before there were owners has none yet. If two labs took turns on it, see that only one's trays are in it before the next run.
 
+### A lab uses one robot at a time
+While a lab has any shelf booked, even for a waiting or void test, `run` on any other robot exits with 1 and says `another robot`. It moves nothing, marks nothing and doesn't take that robot. Once the report shows no shelf, the lab may change robots. The lab's folder has a robot.txt, with the robot's real path and the random id from the robot's robot-id.txt, and both have to match.
+- Another spelling of the robot's folder, or a link to it, is the same robot. **One that's been moved, renamed or copied counts as another,** and so does a new one in its place.
+- **To free a lab whose robot has moved,** stop `run`, delete robot.txt from the lab's folder, and run the lab on the robot's new folder. Its tests carry on.
+- **To free a lab whose robot is gone for good,** stop `run`, and first `void` each waiting or growing test that has a shelf, or the new robot's chambers could mark it. Then delete robot.txt, `rebook` those lots, and run the lab on the new robot. Any trays in the old one have to be taken out by hand.
+- Records from before there was a robot.txt take the next robot that they're run on, so see that it's the one with their trays.
+- A tray that was moved by hand before its placing was recorded can lose its shelf, and then doesn't keep the lab to its robot. Take it out before you change robots.
+
 ## What's proved
 The *book* is the lab's records, in book.json. A *round* is one pass of `run`, which counts, removes and places trays. A shelf is *kept* for a tray when the book reserves it for that tray.
 
@@ -140,5 +148,6 @@ Here a tray's shelf is any on which the robot lists it, or if there's none, the 
 - How `void` and `rebook` read their labels, names and reasons, which method a rebooked test gets, and that each is all or nothing.
 - How `-m` is read, which minimum a rebooked test gets, the minimum that a verdict quotes, and that a lab with no minimum gets the same answers as before.
 - That only the first lab gets a robot, however folders are spelled, copied or swapped between runs, and if two start at once.
+- That a lab keeps to one robot while it has a shelf booked, in the same cases.
 - That a missing folder, or a robot's empty one, is refused and nothing is written, which names `add` refuses, and the warning about a chamber.
 - That a round counts the trays that are due, the order of lots, that no two trays share a label, commands that run at once, and the rest of the report, including its layout and the marks that it prints.

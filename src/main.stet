@@ -204,7 +204,7 @@ fn cant(command: Literal, name: Str, reason: LogLine) -> error.Error {
 
 // A run has both its lab and its robot to itself, since it acts on what it last saw of each.
 fn run_robot(lab: Path, options: RunOptions) {
-  // The robot gets no call unless it belongs to this lab.
+  // The robot gets no call unless it belongs to this lab, and the lab has no shelf in another.
   claim before Session.open { owner.take_robot(lab, options.robot.path()) returned _ }
 
   robot_folder = options.robot.path()
@@ -214,6 +214,9 @@ fn run_robot(lab: Path, options: RunOptions) {
   if io.list_names(robot_folder).is_empty() {
     fail error.other("the robot's folder {robot_folder} is missing or empty")
   }
+
+  // take_robot checks this under the locks. Here it gives the real reason, even if one is held.
+  owner.refuse_another_robot(lab, robot_folder)
 
   io.make_folders(lab)
   _lab_lock = io.lock("{lab}/run.lock", 0s) catch io.Error { reason: :busy, .. } {

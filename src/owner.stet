@@ -1,20 +1,33 @@
-// A robot belongs to one lab, since a tray's label doesn't say whose it is.
+// A robot belongs to one lab, since a tray's label doesn't say whose it is. And a lab uses one
+// robot at a time, since a shelf's name doesn't say which robot it's in.
 import error
 import io
-import uuid
+import ./book_file
+import ./identity { read_if_present, save_if_missing }
 
-// Fails unless the robot is this lab's, which it becomes if it was nobody's.
+// Fails unless the robot is this lab's, which it becomes if it was nobody's. It's then the one that
+// the lab uses.
 pub fn take_robot(lab: Path, robot: Path) {
-  // The id tells apart two labs that have had the same folder, and the folder a lab from its copy.
-  id = save_if_missing("{lab}/id.txt", "{uuid.v4(Random.bytes(16))}\n")
-  identity = concat([io.real_path(lab), "\n", id])
-  if save_if_missing("{robot}/owner.txt", identity) != identity {
+  // A lab that's tied to another robot leaves no trace on this one.
+  claim before io.update { refuse_another_robot(lab, robot) returned _ }
+  claim before io.save { refuse_another_robot(lab, robot) returned _ }
+  claim if succeeds { refuse_another_robot(lab, robot) returned _ }
+
+  refuse_another_robot(lab, robot)
+  owner = identity.establish(:lab, lab)
+  if save_if_missing("{robot}/owner.txt", owner) != owner {
     fail error.other("the robot belongs to another lab, which is named in its owner.txt")
   }
+
+  io.save("{lab}/robot.txt", identity.establish(:robot, robot))
 }
 
-// Returns what the file has, once that's on the disk.
-fn save_if_missing(path: Path, contents: [u8]) -> List<u8> {
-  io.update(path, had => had else contents)
-  io.read(path)
+// Fails if the lab has a shelf booked in any robot but this one.
+pub fn refuse_another_robot(lab: Path, robot: Path) {
+  in_use = read_if_present("{lab}/robot.txt") else return
+  if identity.of(:robot, robot) != in_use and not book_file.load(lab).shelves.is_empty() {
+    fail error.other(
+      "this lab has shelves booked in another robot, which is named in its robot.txt"
+    )
+  }
 }
