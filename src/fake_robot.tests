@@ -134,10 +134,25 @@ fn spoil<R: Owned>(take timed_out: R, call: fn() -> R) -> R {
 }
 
 // Wraps a robot, and takes a minute before and after each move, so a command can come in between.
-pub data Slow {}
+// Its other calls can be made slow too.
+pub data Slow { look_time: Duration = 0s }
 
 pub Slow is Robot {
-  forward open, connect, now, shelves, held_trays
+  forward open
+
+  fn connect(self, session: Session) -> Robot.connect {
+    slowly(@look_time, () => session.connect())
+  }
+
+  fn now(self, session: Session) -> Robot.now { slowly(@look_time, () => session.now()) }
+
+  fn shelves(self, session: Session) -> Robot.shelves {
+    slowly(@look_time, () => session.shelves())
+  }
+
+  fn held_trays(self, session: Session) -> Robot.held_trays {
+    slowly(@look_time, () => session.held_trays())
+  }
 
   fn place(
     self,
@@ -147,21 +162,21 @@ pub Slow is Robot {
     replicates: Int,
     seeds: Int,
   ) -> Robot.place {
-    slowly(() => session.place(tray, shelf, replicates, seeds))
+    slowly(1m, () => session.place(tray, shelf, replicates, seeds))
   }
 
   fn count(self, session: Session, tray: Str, replicates: Int, seeds: Int) -> Robot.count {
-    slowly(() => session.count(tray, replicates, seeds))
+    slowly(1m, () => session.count(tray, replicates, seeds))
   }
 
   fn remove(self, session: Session, tray: Str) -> Robot.remove {
-    slowly(() => session.remove(tray))
+    slowly(1m, () => session.remove(tray))
   }
 }
 
-fn slowly<R: Owned>(call: fn() -> R) -> R {
-  _ = tasks.sleep(1m)
+fn slowly<R: Owned>(time: Duration, call: fn() -> R) -> R {
+  _ = tasks.sleep(time)
   answer = call()
-  _ = tasks.sleep(1m)
+  _ = tasks.sleep(time)
   answer
 }
