@@ -79,6 +79,9 @@ While a lab has any shelf booked, even for a waiting or void test, `run` on any 
 - Records from before there was a robot.txt take the next robot that they're run on, so see that it's the one with their trays.
 - A tray that was moved by hand before its placing was recorded can lose its shelf, and then doesn't keep the lab to its robot. Take it out before you change robots.
 
+### If a folder changes under `run`
+Once the lab's folder is gone, or is no longer the one that `run` began with, `run` exits with 1 and says so. The newcomer's records stay as they are.
+
 ## What's proved
 The *book* is the lab's records, in book.json. A *round* is one pass of `run`, which counts, removes and places trays. A shelf is *kept* for a tray when the book reserves it for that tray.
 
@@ -132,7 +135,7 @@ Here a tray's shelf is any on which the robot lists it, or if there's none, the 
 - They're about the book as a round last read or saved it. It's only tested that the book is read back as it was saved, that an older one is converted with nothing lost, and that no other `run` uses the lab or the robot meanwhile. A book.json that has gone missing is taken for an empty one.
 - Those about the report cover one test's viability and status. That these are printed beside the right lot and test is only tested.
 - They don't say that the rounds get a test done, since a tool that never called the robot would break none of them. That's only tested.
-- A tray is known by its label alone. It's proved that `run` checks the robot's owner before it connects, but the check itself is only tested. **It's only made as `run` starts,** so stop `run` before you move, replace or relink a lab's folder. Otherwise the lab that takes its place can count and remove the old one's trays (REVIEWS.md, bug 1).
+- A tray is known by its label alone. It's proved that `run` checks the robot's owner before it connects, but the check itself is only tested.
 - Nobody sees a chamber's temperature between rounds, or while `run` is stopped.
 
 ## What's checked at run time

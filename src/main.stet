@@ -227,13 +227,13 @@ fn run_robot(lab: Path, options: RunOptions) {
     fail error.other("the robot is already being run for another lab")
   }
 
-  owner.take_robot(lab, robot_folder)
+  pinned_lab = owner.take_robot(lab, robot_folder)
   session = reopen.after_crash(() => Session.open(grants.writable(robot_folder)))
   chambers.connect(session) catch Trouble(e) {
     fail error.other("couldn't open a session to the chambers: {e.reason}")
   }
 
-  rounds.run(lab, session, options.pause, options.until_done)
+  rounds.run(pinned_lab, session, options.pause, options.until_done)
 }
 
 fn perform(lab: Path, command: Command) {

@@ -3,23 +3,24 @@
 import error
 import io
 import ./book_file
-import ./identity { read_if_present, save_if_missing }
+import ./identity { Pinned, read_if_present, save_if_missing }
 
 // Fails unless the robot is this lab's, which it becomes if it was nobody's. It's then the one that
 // the lab uses.
-pub fn take_robot(lab: Path, robot: Path) {
+pub fn take_robot(lab: Path, robot: Path) -> Pinned {
   // A lab that's tied to another robot leaves no trace on this one.
   claim before io.update { refuse_another_robot(lab, robot) returned _ }
   claim before io.save { refuse_another_robot(lab, robot) returned _ }
   claim if succeeds { refuse_another_robot(lab, robot) returned _ }
 
   refuse_another_robot(lab, robot)
-  owner = identity.establish(:lab, lab)
-  if save_if_missing("{robot}/owner.txt", owner) != owner {
+  owner = identity.pin(:lab, lab)
+  if save_if_missing("{robot}/owner.txt", owner.identity) != owner.identity {
     fail error.other("the robot belongs to another lab, which is named in its owner.txt")
   }
 
-  io.save("{lab}/robot.txt", identity.establish(:robot, robot))
+  io.save("{lab}/robot.txt", identity.pin(:robot, robot).identity)
+  owner
 }
 
 // Fails if the lab has a shelf booked in any robot but this one.

@@ -9,6 +9,7 @@ import tasks
 import ./book { Book, Shelf, Sighting, Tray }
 import ./book_file
 import ./chambers { Trouble }
+import ./identity { Pinned }
 import ./report
 import ./robot { Robot, Session }
 
@@ -23,7 +24,7 @@ fn Warnings.add(edit self, message: Str) {
 
 // Only one of these may run on a lab at a time. Other commands only book tests and void them, so
 // what a round has read about a tray stays true until that round changes it, unless it's voided.
-pub fn run(lab: Path, session: Session, pause: Duration, until_done: Bool) {
+pub fn run(lab: Pinned, session: Session, pause: Duration, until_done: Bool) {
   claim never uses files except [files.read, book_file.change, Robot]
 
   var warnings = Warnings {}
@@ -32,9 +33,19 @@ pub fn run(lab: Path, session: Session, pause: Duration, until_done: Bool) {
     remove_ended_trays(lab, session, edit warnings)
     held = place_waiting_trays(lab, session, edit warnings)
     warnings = Warnings { last_round: warnings.this_round }
-    if until_done and is_done(book_file.load(lab), held) { return }
+    if until_done and is_done(load(lab), held) { return }
     if tasks.sleep(pause) is not :woke { return }
   }
+}
+
+fn load(lab: Pinned) -> Book { lab.visit(folder => book_file.load(folder)) }
+
+fn change(lab: Pinned, apply: readonly fn(edit Book)) -> Book {
+  lab.visit(folder => book_file.change(folder, (edit latest) => {
+    // The book is only read once other commands have had their turns, which may take a while.
+    lab.check()
+    apply(edit latest)
+  }))
 }
 
 // A void tray may have no shelf kept for it, and then only the robot can say that it's out.
@@ -46,7 +57,12 @@ fn is_done(book: Book, held: List<Text>?) -> Bool {
 }
 
 // Every list is checked for temperatures, whatever it's wanted for.
-fn list_shelves(lab: Path, book: Book, session: Session, edit warnings: Warnings) -> List<Shelf>? {
+fn list_shelves(
+  lab: Pinned,
+  book: Book,
+  session: Session,
+  edit warnings: Warnings,
+) -> List<Shelf>? {
   claim before Book.record_temperatures(_, given) {
     last chambers.shelves returned list and given == list.shelves
   }
@@ -71,7 +87,7 @@ fn list_shelves(lab: Path, book: Book, session: Session, edit warnings: Warnings
   list.shelves
 }
 
-fn check_temperatures(lab: Path, book: Book, seen: [Shelf], edit warnings: Warnings) {
+fn check_temperatures(lab: Pinned, book: Book, seen: [Shelf], edit warnings: Warnings) {
   // The marks are saved, unless the book already had them or the run stops.
   claim if succeeds {
     book.has_marks_for(seen) or any book_file.change returned saved { saved.has_marks_for(seen) }
@@ -79,7 +95,7 @@ fn check_temperatures(lab: Path, book: Book, seen: [Shelf], edit warnings: Warni
 
   wrong = book.wrong_temperatures(seen)
   if wrong.any(sighting => book.needs_mark(sighting)) {
-    _ = book_file.change(lab, (edit latest) => latest.record_temperatures(seen))
+    _ = change(lab, (edit latest) => latest.record_temperatures(seen))
   }
 
   for sighting in wrong {
@@ -89,7 +105,7 @@ fn check_temperatures(lab: Path, book: Book, seen: [Shelf], edit warnings: Warni
   }
 }
 
-fn count_due_trays(lab: Path, session: Session, edit warnings: Warnings) {
+fn count_due_trays(lab: Pinned, session: Session, edit warnings: Warnings) {
   // A tray is counted by its own test's method, and that count is recorded for it and no other.
   claim before chambers.count(_, tray, method) {
     last book_file.load returned book and book.test(tray)?.method == method
@@ -121,7 +137,7 @@ fn count_due_trays(lab: Path, session: Session, edit warnings: Warnings) {
       and saved.test(tray) == test
   }
 
-  book = book_file.load(lab)
+  book = load(lab)
   _ = list_shelves(lab, book, session, edit warnings)
   now = chambers.now(session) catch Trouble(e) {
     return warnings.add("couldn't read the robot's clock: {e.reason}")
@@ -134,7 +150,7 @@ fn count_due_trays(lab: Path, session: Session, edit warnings: Warnings) {
       continue
     }
 
-    saved = book_file.change(lab, (edit latest) => {
+    saved = change(lab, (edit latest) => {
       if not latest.is_void(tray) { latest.record_count(tray, count) }
     })
 
@@ -150,7 +166,7 @@ fn count_due_trays(lab: Path, session: Session, edit warnings: Warnings) {
   }
 }
 
-fn remove_ended_trays(lab: Path, session: Session, edit warnings: Warnings) {
+fn remove_ended_trays(lab: Pinned, session: Session, edit warnings: Warnings) {
   // A tray stays in its chamber until its final count or its voiding has been saved.
   claim before chambers.remove(_, tray) {
     last book_file.load returned book
@@ -164,7 +180,7 @@ fn remove_ended_trays(lab: Path, session: Session, edit warnings: Warnings) {
       and book.shelves.get(shelf) == tray
   }
 
-  book = book_file.load(lab)
+  book = load(lab)
   for shelf, tray in book.shelves {
     if not book.has_ended(tray) { continue }
     chambers.remove(session, tray) catch Trouble(e) {
@@ -172,7 +188,7 @@ fn remove_ended_trays(lab: Path, session: Session, edit warnings: Warnings) {
       continue
     }
 
-    _ = book_file.change(lab, (edit latest) => latest.record_removal(shelf))
+    _ = change(lab, (edit latest) => latest.record_removal(shelf))
   }
 }
 
@@ -190,7 +206,7 @@ fn remove_stray_void_trays(book: Book, held: [Text], session: Session, edit warn
 }
 
 // Returns the labels of the trays that the robot had beforehand, if it listed them.
-fn place_waiting_trays(lab: Path, session: Session, edit warnings: Warnings) -> List<Text>? {
+fn place_waiting_trays(lab: Pinned, session: Session, edit warnings: Warnings) -> List<Text>? {
   // A tray only goes to the shelf that's been saved for it.
   claim before chambers.place(_, tray, shelf, _) {
     last assign_shelves returned book and book.shelves.get(shelf) == tray
@@ -264,7 +280,7 @@ fn place_waiting_trays(lab: Path, session: Session, edit warnings: Warnings) -> 
     }
   }
 
-  seen = try list_shelves(lab, book_file.load(lab), session, edit warnings)
+  seen = try list_shelves(lab, load(lab), session, edit warnings)
   held = chambers.held_trays(session) catch Trouble(e) {
     warnings.add("couldn't list the trays: {e.reason}")
     return none
@@ -284,7 +300,7 @@ fn place_waiting_trays(lab: Path, session: Session, edit warnings: Warnings) -> 
     }
 
     // A tray that was voided meanwhile still has its shelf, so the next round removes it.
-    saved = book_file.change(lab, (edit latest) => {
+    saved = change(lab, (edit latest) => {
       // allow(slow-guard): looking for the tray's shelf costs far less than saving the book
       if not latest.is_void(tray) { latest.record_placing(tray, placed_at) }
     })
@@ -301,7 +317,7 @@ fn place_waiting_trays(lab: Path, session: Session, edit warnings: Warnings) -> 
   held
 }
 
-fn assign_shelves(lab: Path, seen: [Shelf], held: [Text]) -> Book {
+fn assign_shelves(lab: Pinned, seen: [Shelf], held: [Text]) -> Book {
   // The shelves that it returns are the ones on the disk.
   claim if succeeds {
     last book_file.change returned saved and identical(saved, result)
@@ -309,7 +325,7 @@ fn assign_shelves(lab: Path, seen: [Shelf], held: [Text]) -> Book {
 
   claim if succeeds { result.has_room_for_waiting_trays(seen, held) }
 
-  book_file.change(lab, (edit book) => book.update_shelves(seen, held))
+  change(lab, (edit book) => book.update_shelves(seen, held))
 }
 
 fn warn_of_missing_chambers(book: Book, seen: [Shelf], edit warnings: Warnings) {
