@@ -59,3 +59,26 @@ stops_for lab
 rm -r north
 mv old north
 gets north r1 91%
+
+# A library that has crashed starts again in whichever folder has the robot's name by then.
+for crash_after in 1 ''; do
+  set_up "robot_swapped$crash_after" "$crash_after"
+  start north r1
+  mv r1 old
+  mv r2 r1
+  before=$(cksum r1/*)
+  stops_for robot
+  test "$(cksum r1/*)" = "$before"
+  mv r1 r2
+  mv old r1
+  gets south r2 41%
+  gets north r1 91%
+done
+
+set_up robot_relinked 1
+ln -s r1 robot
+start north robot
+ln -sfn r2 robot
+stops_for robot
+gets south r2 41%
+gets north r1 91%
