@@ -1621,3 +1621,51 @@ test "whenever and however its lab is replaced, a run stops and writes nothing" 
     })
   }
 }
+
+fn robot_calls() -> Int {
+  Robot.connect.calls.size
+    + Robot.now.calls.size
+    + Robot.shelves.calls.size
+    + Robot.held_trays.calls.size
+    + Robot.place.calls.size
+    + Robot.count.calls.size
+    + Robot.remove.calls.size
+}
+
+test "whenever and however its robot is replaced, a run stops and believes no more of it" (
+  upheaval: Upheaval,
+  minute: Minute,
+) with scenarios {
+  overheat_rye()
+  with Robot = Slow { look_time: 1m } {
+    with_tool(() => {
+      running = start_north(minute)
+      upheave(upheaval, "arm", "r1", "r2")
+      before = contents_of(".")
+      wait(9m)
+      expect contents_of(".") == before
+      expect running.exit_code() == 1 and running.stderr().contains("the robot's folder arm ")
+    })
+  }
+
+  // The call that was under way is the last. The pause comes after the eighth.
+  expect robot_calls() == minute / 2 + if minute < 16 { 1 } else { 0 }
+}
+
+test "a run stops if its robot becomes another lab's, but not if it's only nobody's"
+    with scenarios {
+  with_tool(() => {
+    _ = run_command("add oat -t 20 -d 7")
+    running = start_command(run_to_end)
+    wait(1h)
+    main_host().run_function(() => io.remove("robot/owner.txt"))
+    wait(24h)
+    expect running.exit_code() is none
+
+    calls = robot_calls()
+    write_file("robot/owner.txt", "/elsewhere\n")
+    wait(6h)
+    expect running.exit_code() == 1 and running.stderr().contains("belongs to another lab")
+    expect robot_calls() == calls
+  })
+}
