@@ -45,7 +45,7 @@ The number is the one that the owner knows it by.
 - A tray that's been placed keeps its shelf even if the robot sees that as empty, so one that's taken out by hand can be put back.
 - A shelf that the robot lists more than once counts as empty only if it's empty each time.
 - `run` stops if the robot fails, crashes or takes over 10 minutes as it first connects, or if the records can't be read or saved. Only one `run` at a time can use a lab's folder, or a robot's.
-- `run` checks its lab's folder around each reading or saving of the book, so it notices a change in its next round at the latest. A backup that's put in that folder's place stops it too, though a new `run` takes that for the same lab.
+- `run` also stops if its robot's owner.txt comes to name another lab, but not if that's only deleted.
 - A robot becomes a lab's as its first `run` begins, even if that then can't connect or has no lots. It's also the robot that the lab uses from then on, unless it was refused.
 - A lab that has changed robots still owns the old one, until that's handed over.
 - `another robot` is the reason given even if that robot is also another lab's, or a `run` is going for either.

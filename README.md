@@ -80,7 +80,15 @@ While a lab has any shelf booked, even for a waiting or void test, `run` on any 
 - A tray that was moved by hand before its placing was recorded can lose its shelf, and then doesn't keep the lab to its robot. Take it out before you change robots.
 
 ### If a folder changes under `run`
-Once the lab's folder is gone, or is no longer the one that `run` began with, `run` exits with 1 and says so. The newcomer's records stay as they are.
+Once the lab's folder or the robot's is gone, or is no longer the one that `run` began with, `run` exits with 1 and says which. The newcomer's records and trays stay as they are. That goes for a folder that's deleted, moved, relinked, or given another's files, and for a copy that's put in its place, though a new `run` accepts that as a backup. A step that was under way isn't recorded, and the right lab's next run on the right robot repeats it.
+
+The lab is checked before and after each reading or saving of its records, and the robot before and after each call. So a change between rounds is noticed in the next, and one during a call when that ends or times out.
+
+**A check and the step after it can't be made one,** so it's still best to stop `run` first. These moments aren't covered:
+- As `run` starts, while it takes its locks and its robot.
+- Between a check and the end of the save that follows it, when that one save could reach the new lab.
+- Between a check and the restart of a library that had crashed, when that one call could reach the new robot, and place or remove a tray there. Its answer isn't recorded.
+- While a folder's files are being deleted or overwritten one by one, until that reaches its id. Nor is a folder noticed if it's swapped and put back between two checks.
 
 ## What's proved
 The *book* is the lab's records, in book.json. A *round* is one pass of `run`, which counts, removes and places trays. A shelf is *kept* for a tray when the book reserves it for that tray.

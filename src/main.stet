@@ -6,7 +6,7 @@ import reopen
 import unicode
 import ./book { Book, LotExists, LotName, NotWithdrawn, Tray, VoidRefusal }
 import ./book_file
-import ./chambers { Trouble }
+import ./chambers { Link, Trouble }
 import ./lot { CountDays, Day, Method, Minimum }
 import ./owner
 import ./report
@@ -227,13 +227,14 @@ fn run_robot(lab: Path, options: RunOptions) {
     fail error.other("the robot is already being run for another lab")
   }
 
-  pinned_lab = owner.take_robot(lab, robot_folder)
+  pair = owner.take_robot(lab, robot_folder)
   session = reopen.after_crash(() => Session.open(grants.writable(robot_folder)))
-  chambers.connect(session) catch Trouble(e) {
+  link = Link { session, pair }
+  chambers.connect(link) catch Trouble(e) {
     fail error.other("couldn't open a session to the chambers: {e.reason}")
   }
 
-  rounds.run(pinned_lab, session, options.pause, options.until_done)
+  rounds.run(link.pair.lab, link, options.pause, options.until_done)
 }
 
 fn perform(lab: Path, command: Command) {

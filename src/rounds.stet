@@ -8,10 +8,10 @@ import system
 import tasks
 import ./book { Book, Shelf, Sighting, Tray }
 import ./book_file
-import ./chambers { Trouble }
+import ./chambers { Link, Trouble }
 import ./identity { Pinned }
 import ./report
-import ./robot { Robot, Session }
+import ./robot { Robot }
 
 // Rounds come every minute or so, so a problem that lasts is only logged when it begins.
 type Warnings { last_round: Set<Text> = Set(), this_round: Set<Text> = Set() }
@@ -24,14 +24,14 @@ fn Warnings.add(edit self, message: Str) {
 
 // Only one of these may run on a lab at a time. Other commands only book tests and void them, so
 // what a round has read about a tray stays true until that round changes it, unless it's voided.
-pub fn run(lab: Pinned, session: Session, pause: Duration, until_done: Bool) {
+pub fn run(lab: Pinned, link: Link, pause: Duration, until_done: Bool) {
   claim never uses files except [files.read, book_file.change, Robot]
 
   var warnings = Warnings {}
   loop {
-    count_due_trays(lab, session, edit warnings)
-    remove_ended_trays(lab, session, edit warnings)
-    held = place_waiting_trays(lab, session, edit warnings)
+    count_due_trays(lab, link, edit warnings)
+    remove_ended_trays(lab, link, edit warnings)
+    held = place_waiting_trays(lab, link, edit warnings)
     warnings = Warnings { last_round: warnings.this_round }
     if until_done and is_done(load(lab), held) { return }
     if tasks.sleep(pause) is not :woke { return }
@@ -57,12 +57,7 @@ fn is_done(book: Book, held: List<Text>?) -> Bool {
 }
 
 // Every list is checked for temperatures, whatever it's wanted for.
-fn list_shelves(
-  lab: Pinned,
-  book: Book,
-  session: Session,
-  edit warnings: Warnings,
-) -> List<Shelf>? {
+fn list_shelves(lab: Pinned, book: Book, link: Link, edit warnings: Warnings) -> List<Shelf>? {
   claim before Book.record_temperatures(_, given) {
     last chambers.shelves returned list and given == list.shelves
   }
@@ -74,7 +69,7 @@ fn list_shelves(
     }
   }
 
-  list = chambers.shelves(session) catch Trouble(e) {
+  list = chambers.shelves(link) catch Trouble(e) {
     warnings.add("couldn't list the shelves: {e.reason}")
     return none
   }
@@ -105,7 +100,7 @@ fn check_temperatures(lab: Pinned, book: Book, seen: [Shelf], edit warnings: War
   }
 }
 
-fn count_due_trays(lab: Pinned, session: Session, edit warnings: Warnings) {
+fn count_due_trays(lab: Pinned, link: Link, edit warnings: Warnings) {
   // A tray is counted by its own test's method, and that count is recorded for it and no other.
   claim before chambers.count(_, tray, method) {
     last book_file.load returned book and book.test(tray)?.method == method
@@ -138,14 +133,14 @@ fn count_due_trays(lab: Pinned, session: Session, edit warnings: Warnings) {
   }
 
   book = load(lab)
-  _ = list_shelves(lab, book, session, edit warnings)
-  now = chambers.now(session) catch Trouble(e) {
+  _ = list_shelves(lab, book, link, edit warnings)
+  now = chambers.now(link) catch Trouble(e) {
     return warnings.add("couldn't read the robot's clock: {e.reason}")
   }
 
   for _, tray in book.shelves {
     if not book.is_count_due(tray, now) { continue }
-    count = chambers.count(session, tray, book.method_of(tray)) catch Trouble(e) {
+    count = chambers.count(link, tray, book.method_of(tray)) catch Trouble(e) {
       warnings.add("couldn't count {tray.label()}: {e.reason}")
       continue
     }
@@ -166,7 +161,7 @@ fn count_due_trays(lab: Pinned, session: Session, edit warnings: Warnings) {
   }
 }
 
-fn remove_ended_trays(lab: Pinned, session: Session, edit warnings: Warnings) {
+fn remove_ended_trays(lab: Pinned, link: Link, edit warnings: Warnings) {
   // A tray stays in its chamber until its final count or its voiding has been saved.
   claim before chambers.remove(_, tray) {
     last book_file.load returned book
@@ -183,7 +178,7 @@ fn remove_ended_trays(lab: Pinned, session: Session, edit warnings: Warnings) {
   book = load(lab)
   for shelf, tray in book.shelves {
     if not book.has_ended(tray) { continue }
-    chambers.remove(session, tray) catch Trouble(e) {
+    chambers.remove(link, tray) catch Trouble(e) {
       warnings.add("couldn't remove {tray.label()} from {shelf}: {e.reason}")
       continue
     }
@@ -194,19 +189,19 @@ fn remove_ended_trays(lab: Pinned, session: Session, edit warnings: Warnings) {
 
 // A tray that's moved by hand before its placing is recorded can lose its shelf, and stay in a
 // chamber.
-fn remove_stray_void_trays(book: Book, held: [Text], session: Session, edit warnings: Warnings) {
+fn remove_stray_void_trays(book: Book, held: [Text], link: Link, edit warnings: Warnings) {
   claim before chambers.remove(_, tray) { book.is_void(tray) }
 
   for tray in book.void_trays(held) {
     if book.shelf_of(tray) is not none { continue }
-    chambers.remove(session, tray) catch Trouble(e) {
+    chambers.remove(link, tray) catch Trouble(e) {
       warnings.add("couldn't remove {tray.label()}: {e.reason}")
     }
   }
 }
 
 // Returns the labels of the trays that the robot had beforehand, if it listed them.
-fn place_waiting_trays(lab: Pinned, session: Session, edit warnings: Warnings) -> List<Text>? {
+fn place_waiting_trays(lab: Pinned, link: Link, edit warnings: Warnings) -> List<Text>? {
   // A tray only goes to the shelf that's been saved for it.
   claim before chambers.place(_, tray, shelf, _) {
     last assign_shelves returned book and book.shelves.get(shelf) == tray
@@ -280,21 +275,21 @@ fn place_waiting_trays(lab: Pinned, session: Session, edit warnings: Warnings) -
     }
   }
 
-  seen = try list_shelves(lab, load(lab), session, edit warnings)
-  held = chambers.held_trays(session) catch Trouble(e) {
+  seen = try list_shelves(lab, load(lab), link, edit warnings)
+  held = chambers.held_trays(link) catch Trouble(e) {
     warnings.add("couldn't list the trays: {e.reason}")
     return none
   }
 
   book = assign_shelves(lab, seen, held)
-  remove_stray_void_trays(book, held, session, edit warnings)
+  remove_stray_void_trays(book, held, link, edit warnings)
   warn_of_missing_chambers(book, seen, edit warnings)
   var voided = List<Tray>()  // Placings are slow, so a test may be voided before its turn comes.
   for shelf, tray in book.shelves {
     invariant last assign_shelves returned saved and identical(saved, book)
 
     if not book.is_waiting(tray) or voided.has(tray) { continue }
-    placed_at = chambers.place(session, tray, shelf, book.method_of(tray)) catch Trouble(e) {
+    placed_at = chambers.place(link, tray, shelf, book.method_of(tray)) catch Trouble(e) {
       warnings.add("couldn't place {tray.label()} on {shelf}: {e.reason}")
       continue
     }
