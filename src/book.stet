@@ -371,6 +371,7 @@ fn Book.free(edit self, shelf_name: Str) {
 pub fn Book.record_placing(edit self, tray: Tray, placed_at: Moment) {
   require @is_waiting(tray) and @shelf_of(tray) is not none
   claim @lots[tray.lot].has_gained_placing(old @lots[tray.lot], placed_at)
+  claim @was_placed(tray)
   claim @differs_only_in(tray.lot, old self)
 
   edit lot = @lots.get(tray.lot) else panic("a tray's lot is in the book")
@@ -394,14 +395,15 @@ spec fn Book.is_judged_by(self, tray: Tray, shelf: Shelf, seen: [Shelf]) -> Bool
     or @shelves.get(shelf.name) == tray and every other in seen { other.tray != tray.label() }
 }
 
+spec fn Book.is_from(self, sighting: Sighting, seen: [Shelf]) -> Bool {
+  (any _, tray in @shelves { tray == sighting.tray }) and any shelf in seen {
+    @is_judged_by(sighting.tray, shelf, seen) and sighting.degrees == shelf.temperature
+  }
+}
+
 // Returns each growing tray that isn't at its method's temperature, in the order of the list.
 pub fn Book.wrong_temperatures(self, seen: [Shelf]) -> List<Sighting> {
-  claim every sighting in result {
-    @is_wrong(sighting) and any shelf in seen {
-      @is_judged_by(sighting.tray, shelf, seen) and sighting.degrees == shelf.temperature
-    }
-  }
-
+  claim every sighting in result { @is_wrong(sighting) and @is_from(sighting, seen) }
   claim every shelf in seen {
     every _, tray in @shelves {
       sighting = Sighting { tray, degrees: shelf.temperature }
@@ -411,11 +413,32 @@ pub fn Book.wrong_temperatures(self, seen: [Shelf]) -> List<Sighting> {
 
   by_label = @shelves.values().group_by(tray => tray.label())
   listed = Set.of(seen.filter_map(shelf => shelf.tray))
+  prove every _, tray in @shelves {
+    by_label.get(tray.label()) is some(trays) and trays.has(tray)
+  }
+
+  prove every _, tray in @shelves {
+    not listed.has(tray.label()) or any other in seen { other.tray == tray.label() }
+  }
+
   var sightings = List<Sighting>()
-  for shelf in seen {
+  for at, shelf in seen {
+    invariant every sighting in sightings { @is_from(sighting, seen) }
+    invariant every done in seen[..at] {
+      every _, tray in @shelves {
+        if @is_judged_by(tray, done, seen) {
+          sightings.has(Sighting { tray, degrees: done.temperature })
+        }
+      }
+    }
+
     degrees = shelf.temperature
     if shelf.tray is some(label) and by_label.get(label) is some(trays) {
-      for tray in trays { sightings.push(Sighting { tray, degrees }) }
+      sightings += trays.map(tray => Sighting { tray, degrees })
+    }
+
+    prove every _, tray in @shelves {
+      shelf.tray != tray.label() or sightings.has(Sighting { tray, degrees })
     }
 
     if @shelves.get(shelf.name) is some(tray) and not listed.has(tray.label()) {
@@ -441,7 +464,9 @@ pub fn Book.record_temperatures(edit self, seen: [Shelf]) {
   // No lot changes but by a mark, which is a temperature that its growing tray was seen at.
   claim every name, was in old @lots { @is_same_or_marked(name, was, seen) }
 
-  for sighting in @wrong_temperatures(seen) {
+  wrong = @wrong_temperatures(seen)
+  for at, sighting in wrong {
+    invariant every done in wrong[..at] { not @needs_mark(done) }
     invariant identical(@shelves, old @shelves) and @lots.keys() == (old @lots).keys()
     invariant every name, was in old @lots { @is_same_or_marked(name, was, seen) }
 

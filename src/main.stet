@@ -7,6 +7,7 @@ import unicode
 import ./book { Book, LotExists, LotName, NotWithdrawn, Tray, VoidRefusal }
 import ./book_file
 import ./chambers { Link, Trouble }
+import ./identity { Pinned }
 import ./lot { CountDays, Day, Method, Minimum }
 import ./owner
 import ./report
@@ -30,6 +31,12 @@ claim never uses Book.free_lost_shelves except [rounds.place_waiting_trays]
 claim never uses Book.assign_shelves except [rounds.place_waiting_trays]
 claim never uses Book.void except [void_tests]
 claim never uses Book.rebook except [rebook_lots]
+
+// No tray is looked at or moved except just after a check of the robot's folder.
+claim before Robot.shelves inside owner.Pair.call_robot { Pinned.check returned _ }
+claim before Robot.place inside owner.Pair.call_robot { Pinned.check returned _ }
+claim before Robot.count inside owner.Pair.call_robot { Pinned.check returned _ }
+claim before Robot.remove inside owner.Pair.call_robot { Pinned.check returned _ }
 
 // run_robot takes its locks and its robot, and lets the robot's library have its folder. rounds.run
 // claims the rest.

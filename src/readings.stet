@@ -6,6 +6,23 @@ import ./robot { Listing }
 pub data ShelfList { shelves: List<Shelf>, unreadable: Set<Text> }
 
 pub fn of(listings: [Listing]) -> ShelfList {
+  claim every shelf in result.shelves {
+    any listing in listings {
+      listing.name == shelf.name
+        and listing.tray == shelf.tray
+        and degrees(listing.reading) == shelf.temperature
+    }
+  }
+
+  // No shelf is left out for another's reading, and no tray for any reading but its own.
+  claim every listing in listings {
+    if degrees(listing.reading) is some(temperature) {
+      result.shelves.has(Shelf { name: listing.name, temperature, tray: listing.tray })
+        or listing.tray is none
+          and any same in listings { same.name == listing.name and degrees(same.reading) is none }
+    }
+  }
+
   unreadable = Set.of(listings.filter(one => degrees(one.reading) is none).map(one => one.name))
   var shelves = List<Shelf>()
   for listing in listings {

@@ -26,6 +26,8 @@ fn Warnings.add(edit self, message: Str) {
 // what a round has read about a tray stays true until that round changes it, unless it's voided.
 pub fn run(lab: Pinned, link: Link, pause: Duration, until_done: Bool) {
   claim never uses files except [files.read, book_file.change, Robot]
+  claim never uses book_file.load except [load]
+  claim never uses book_file.change except [change]
 
   var warnings = Warnings {}
   loop {
@@ -38,9 +40,18 @@ pub fn run(lab: Pinned, link: Link, pause: Duration, until_done: Bool) {
   }
 }
 
-fn load(lab: Pinned) -> Book { lab.visit(folder => book_file.load(folder)) }
+fn load(lab: Pinned) -> Book {
+  claim before book_file.load { Pinned.check(lab) returned _ }
+  claim if succeeds {
+    after book_file.load returned _ { Pinned.check(lab) returned _ }
+  }
+
+  lab.visit(folder => book_file.load(folder))
+}
 
 fn change(lab: Pinned, apply: readonly fn(edit Book)) -> Book {
+  claim before book_file.change { Pinned.check(lab) returned _ }
+
   lab.visit(folder => book_file.change(folder, (edit latest) => {
     // The book is only read once other commands have had their turns, which may take a while.
     lab.check()
@@ -294,13 +305,7 @@ fn place_waiting_trays(lab: Pinned, link: Link, edit warnings: Warnings) -> List
       continue
     }
 
-    // A tray that was voided meanwhile still has its shelf, so the next round removes it.
-    saved = change(lab, (edit latest) => {
-      // allow(slow-guard): looking for the tray's shelf costs far less than saving the book
-      if not latest.is_void(tray) { latest.record_placing(tray, placed_at) }
-    })
-
-    prove saved.was_placed(tray) or saved.is_void(tray)
+    saved = record_placing(lab, tray, placed_at)
     voided = saved.shelves.values().filter(kept_for => saved.is_void(kept_for))
     if saved.is_void(tray) { continue }
     announce(placed_at, "placed {tray.label()} on {shelf}")
@@ -321,6 +326,18 @@ fn assign_shelves(lab: Pinned, seen: [Shelf], held: [Text]) -> Book {
   claim if succeeds { result.has_room_for_waiting_trays(seen, held) }
 
   change(lab, (edit book) => book.update_shelves(seen, held))
+}
+
+// A tray that was voided meanwhile still has its shelf, so the next round removes it.
+fn record_placing(lab: Pinned, tray: Tray, placed_at: Moment) -> Book {
+  claim if succeeds {
+    any book_file.change returned saved { saved.was_placed(tray) or saved.is_void(tray) }
+  }
+
+  change(lab, (edit latest) => {
+    // allow(slow-guard): looking for the tray's shelf costs far less than saving the book
+    if not latest.is_void(tray) { latest.record_placing(tray, placed_at) }
+  })
 }
 
 fn warn_of_missing_chambers(book: Book, seen: [Shelf], edit warnings: Warnings) {
