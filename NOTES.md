@@ -1,8 +1,7 @@
 # Notes
 
 ## Open questions
-The number is the one that the owner knows it by.
-- **10. Should a test that's both out of tolerance and below its minimum be retested?** The ticket on minimums ends a lot's testing when its mean is below the minimum, to save shelves. But SPEC.md books a retest exactly when the spread is too wide (rule 2), and the ticket doesn't name that rule. So here the retest is booked, and takes a shelf, and the verdict on sale waits for an accepted test. With a minimum of 85%, `70 90 80 80` is retested, and the lot may then turn out fit. Ending its testing there would mean changing that rule in SPEC.md.
+There are none. REVIEWS.md has cases for the owner to decide.
 
 ## Rules that must always hold
 1. Viability is the mean of the replicates' percentages, rounded half up to a whole percent.

@@ -7,7 +7,7 @@ It puts each lot's tray on a free shelf at the right temperature, has it counted
 
 **The tolerance tables need checking against a published copy.** They were worked out by Miles's formula for a two-way test at 2.5%, on which ISTA's are based, and rounding may move a row's edge by one. The closest calls are two replicates at a mean of 80% or 21% (12, all but 13), and four at 67% or 34% (18, all but 19). At a mean of 1% they allow more than the formula: 4 for three replicates in place of 2, and 5 for four in place of 3.
 
-NOTES.md has the other rules, and the open question.
+NOTES.md has the other rules.
 
 ## Running it
 `stet build` needs Linux and Python 3.11, and writes tmp/main, with tmp/main.foreign beside it. This rehearses two lots, on a clock that moves six hours each round:
@@ -41,7 +41,7 @@ Records from before there was `void` still open. The next command that saves the
 
 Either way, the lot's testing has ended, and its viability is shown. A verdict isn't a mark, so an unfit test with no mark can't be voided. There's no verdict for an early count, a void test or a test with no minimum.
 
-**A test that's out of tolerance is retested even if its mean is below the minimum,** and gets no verdict itself. NOTES.md asks about that.
+**A test that's out of tolerance is retested even if its mean is below the minimum,** and gets no verdict itself.
 
 Once the records have a minimum, an older build refuses them as damaged, and changes nothing. So restart any older `run` with this build before you give one.
 
@@ -74,7 +74,7 @@ That's the first lab that's run on it, and `run` for any other exits with 1 and 
 ### A lab uses one robot at a time
 While a lab has any shelf booked, even for a waiting or void test, `run` on any other robot exits with 1 and says `another robot`. It moves nothing, marks nothing and doesn't take that robot. Once the report shows no shelf, the lab may change robots. The lab's folder has a robot.txt, with the robot's real path and the random id from the robot's robot-id.txt, and both have to match.
 - Another spelling of the robot's folder, or a link to it, is the same robot. **One that's been moved, renamed or copied counts as another,** and so does a new one in its place.
-- **To free a lab whose robot has moved,** stop `run`, delete robot.txt from the lab's folder, and run the lab on the robot's new folder. Its tests carry on.
+- **To free a lab whose robot has moved,** stop `run`, delete robot.txt from the lab's folder, and run the lab on the robot's new folder. Its tests carry on. If the lab has moved too, hand the robot over as well.
 - **To free a lab whose robot is gone for good,** stop `run`, and first `void` each waiting or growing test that has a shelf, or the new robot's chambers could mark it. Then delete robot.txt, `rebook` those lots, and run the lab on the new robot. Any trays in the old one have to be taken out by hand.
 - Records from before there was a robot.txt take the next robot that they're run on, so see that it's the one with their trays.
 - A tray that was moved by hand before its placing was recorded can lose its shelf, and then doesn't keep the lab to its robot. Take it out before you change robots.
@@ -133,17 +133,21 @@ Here a tray's shelf is any on which the robot lists it, or if there's none, the 
 - A count fell exactly when some replicate was higher at an earlier count than at the final one. The count that it fell from is the latest such count.
 - A final count is late exactly when it comes 24 hours or more after the method's last day began.
 
+**Folders**
+- The robot is never asked to list its shelves, or to place, count or remove a tray, without a new check of a folder. A round never reads or saves the book without a new check of the lab's. That the checks notice the right things, and in the right folder, is only tested.
+
 **Records**
 - Each count that's accepted from the robot is saved for the tray that was counted, with its date and numbers unchanged, unless the test is void by then or the run stops first. So is each placing that the robot confirms, with the robot's date. Neither changes another lot or any shelf.
 - No command saves a book that has lost or altered a test's method, a date or a count that the file had.
 
 ### Where the proofs stop
 - They're about what the tool asks of the robot and what it saves. Nothing is proved about the Python code, and the robot's clock, list and answers are taken at their word. So it's up to the robot to refuse a shelf that someone has filled since its list.
+- They go by the robot's list once its readings are rounded. It's proved that this makes no shelf up, and only leaves one out for its own reading. The rounding, and which readings are usable, are only tested.
 - A tray isn't marked until its placing has been recorded.
 - They're about the book as a round last read or saved it. It's only tested that the book is read back as it was saved, that an older one is converted with nothing lost, and that no other `run` uses the lab or the robot meanwhile. A book.json that has gone missing is taken for an empty one.
 - Those about the report cover one test's viability and status. That these are printed beside the right lot and test is only tested.
 - They don't say that the rounds get a test done, since a tool that never called the robot would break none of them. That's only tested.
-- A tray is known by its label alone. It's proved that `run` checks the robot's owner before it connects, but the check itself is only tested.
+- A tray is known by its label alone. It's proved that `run` checks the robot's owner and the lab's robot before it connects, but the checks themselves are only tested.
 - Nobody sees a chamber's temperature between rounds, or while `run` is stopped.
 
 ## What's checked at run time
@@ -160,5 +164,6 @@ Here a tray's shelf is any on which the robot lists it, or if there's none, the 
 - How `-m` is read, which minimum a rebooked test gets, the minimum that a verdict quotes, and that a lab with no minimum gets the same answers as before.
 - That only the first lab gets a robot, however folders are spelled, copied or swapped between runs, and if two start at once.
 - That a lab keeps to one robot while it has a shelf booked, in the same cases.
-- That a missing folder, or a robot's empty one, is refused and nothing is written, which names `add` refuses, and the warning about a chamber.
+- That `run` stops, and changes no file, if either folder is deleted, moved, relinked or replaced during any of the robot's calls or between rounds, and after a real crash of the library.
+- That a missing folder, or a robot's empty one, is refused and nothing is written, which names `add` refuses, and the warnings about chambers and their readings.
 - That a round counts the trays that are due, the order of lots, that no two trays share a label, commands that run at once, and the rest of the report, including its layout and the marks that it prints.

@@ -1,4 +1,5 @@
 # Reviews
+Bugs 1 to 5 have been fixed since these were written. The owner has settled case 1: a test that's out of tolerance is retested whatever its mean. The other numbered cases stand.
 
 ## 2027-01-07, at 18b1a77
 Two bugs, both seen on the built program with the stand-in robot. Neither gives any warning.

@@ -1354,7 +1354,6 @@ test "a final count is judged by its rounded mean, and an early one isn't judged
   })
 }
 
-// NOTES.md asks about this.
 test "a test that's out of tolerance is retested with no verdict, even below its minimum"
     with scenarios {
   with_tool(() => {
