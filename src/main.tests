@@ -1559,8 +1559,8 @@ fn upheave(upheaval: Upheaval, link: Str, north: Str, south: Str) {
     if upheaval is :deleted { io.remove_tree("./{north}") }
     if upheaval is :renamed | :made_a_file | :copied { io.rename("./{north}", "old") }
     if upheaval is :swapped { expect io.swap("./{north}", "./{south}") }
-    if upheaval is :relinked | :unlinked { io.remove("./{link}") }
-    if upheaval is :relinked { file_details.make_symlink("./{south}", "./{link}") }
+    if upheaval is :relinked { io.rename("./{south}.link", "./{link}") }
+    if upheaval is :unlinked { io.remove("./{link}") }
     if upheaval is :emptied {
       for name in io.list_names("./{north}") { io.remove("./{north}/{name}") }
     }
@@ -1572,7 +1572,7 @@ fn upheave(upheaval: Upheaval, link: Str, north: Str, south: Str) {
 }
 
 // With each call taking two minutes, these cover all of a first round, a pause and the next call.
-type Minute = Int where 0 <= it <= 20
+fn each_minute() -> Int { each(0..=20) }
 
 // A book in which rye/1 is on A1, with its final count due.
 const rye_is_due = `{"lots":{"rye":{"method":{"temperature":20,"replicates":2,"count_days":[1]},`
@@ -1586,13 +1586,15 @@ fn overheat_rye() {
 
 // South has rye/1 growing in r2. North, through the links `lab` and `arm`, is this far into a run
 // that marks, counts and removes its own rye/1 in r1, and places oat/1.
-fn start_north(minute: Minute) -> HostProcess {
+fn start_north(minute: Int) -> HostProcess {
   for robot in ["r1", "r2"] { write_file("{robot}/setup.json", `{}`) }
   _ = run_for("south", 1s, "r2")
   for lab in ["north", "south"] { write_file("{lab}/book.json", rye_is_due) }
   main_host().run_function(() => {
     file_details.make_symlink("north", "lab")
     file_details.make_symlink("r1", "arm")
+    file_details.make_symlink("south", "south.link")
+    file_details.make_symlink("r2", "r2.link")
   })
 
   _ = run_command("add oat -t 20 -d 1")
@@ -1604,10 +1606,8 @@ fn start_north(minute: Minute) -> HostProcess {
   running
 }
 
-test "whenever and however its lab is replaced, a run stops and writes nothing" (
-  upheaval: Upheaval,
-  minute: Minute,
-) with scenarios {
+test "whenever and however its lab is replaced, a run stops and writes nothing" with scenarios {
+  (upheaval, minute) = (each(Upheaval.all), each_minute())
   overheat_rye()
   with Robot = Slow { look_time: 1m } {
     with_tool(() => {
@@ -1631,10 +1631,9 @@ fn robot_calls() -> Int {
     + Robot.remove.calls.size
 }
 
-test "whenever and however its robot is replaced, a run stops and believes no more of it" (
-  upheaval: Upheaval,
-  minute: Minute,
-) with scenarios {
+test "whenever and however its robot is replaced, a run stops and believes no more of it"
+    with scenarios {
+  (upheaval, minute) = (each(Upheaval.all), each_minute())
   overheat_rye()
   with Robot = Slow { look_time: 1m } {
     with_tool(() => {
