@@ -14,9 +14,11 @@ pub table Role | id_file: Str {
 // gives that out.
 pub type Pinned { role: Role, folder: Path, stat: io.Stat, pub readonly identity: List<u8> }
 
-// Returns none if the folder has no id.
+// Returns none if the folder has no id, or goes while it's being looked at.
 pub fn of(role: Role, folder: Path) -> List<u8>? {
-  from_id(folder, try read_if_present("{folder}/{role.id_file}"))
+  from_id(folder, io.read("{folder}/{role.id_file}")) catch io.Error { reason: :missing, .. } {
+    return none
+  }
 }
 
 // Gives the folder an id if it has none.
@@ -54,10 +56,6 @@ fn gone(role: Role, folder: Path) -> error.Error {
 }
 
 fn from_id(folder: Path, id: [u8]) -> List<u8> { concat([io.real_path(folder), "\n", id]) }
-
-pub fn read_if_present(path: Path) -> List<u8>? {
-  io.read(path) catch io.Error { reason: :missing, .. } { return none }
-}
 
 // Returns what the file has, once that's on the disk.
 pub fn save_if_missing(path: Path, contents: [u8]) -> List<u8> {
