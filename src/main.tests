@@ -7,38 +7,22 @@ import server/scenarios {
   CommandResult, HostProcess, check_all_or_nothing, check_concurrent, main_host, read_file,
   run_command, start_command, wait, write_file,
 }
+import ./book { Tray }
 import ./fake_robot { Arm, FakeRobot, Placed, Slow, Unreliable }
-import ./lot { Lot, Method, Minimum, Test }
+import ./lot { CountDays, Method, Minimum, Test }
 import ./robot { Listing, Robot }
-import ./viability
+import ./viability { Replicates }
+import ./scenarios/folder_helpers { contents_of, copy_folder, names_on_disk }
+import ./scenarios/helpers {
+  Glyph, booked_trays, check_retests_follow_final_counts, finish_lots, overheat_oat, refusal,
+  run_for, run_to_end, saved_lot, statuses, test_some_lots,
+}
 
 with Robot = FakeRobot {}
 
-const run_to_end = "run --robot robot --every 6h --until-done"
-
-fn with_tool(scene: fn()) {
+// Runs a scene on a simulated machine that has the tool, and a folder for its robot.
+pub fn with_tool(scene: fn()) {
   scenarios.run(main, autostart: false, files: [("robot/setup.json", `{}`)], scene)
-}
-
-// `run_command` would give up after a day.
-fn finish_lots() -> HostProcess {
-  running = start_command(run_to_end)
-  expect running.wait_for_exit(24h * 1000) == 0
-  running
-}
-
-fn run_for(lab: Str, time: Duration, robot: Str = "robot") -> HostProcess {
-  running = start_command("--lab {lab} run --robot {robot} --every 6h")
-  wait(time)
-  running.signal(:kill)
-  wait(1s)
-  running
-}
-
-fn refusal(command: Str) -> Text {
-  result = run_command(command)
-  expect result.exit_code == 2
-  result.stderr.lines()[0]
 }
 
 test "lots that are entered wait for the robot" with scenarios {
@@ -117,21 +101,6 @@ test "a lot is counted on its days, and retested when its replicates disagree" w
     ]
     expect Robot.trays.is_empty()
   })
-}
-
-// Every lot in these tests has its final count on day 7.
-fn check_retests_follow_final_counts() {
-  expect before Robot.place(_, tray, _, _, _) {
-    (lot, number) = tray.cut('/')
-    original = "{lot}/{(number?.to_int() else panic("a label ends in a number")) - 1}"
-    number == "1"
-      or any Robot.place(_, placed, _, _, _) returned :ok(placed_at) {
-        placed == original
-          and any Robot.count(_, counted, _, _) returned :ok(photograph) {
-            counted == original and photograph.at >= placed_at + 168h
-          }
-      }
-  }
 }
 
 test "a retest isn't placed before the final count, even with a shelf to spare" with scenarios {
@@ -485,13 +454,6 @@ fn start_lab(side: Side) {
   _ = run_command("--lab {side.name} add rye -t 20 -d 1")
 }
 
-fn copy_folder(from: Str, to: Str) {
-  main_host().run_function(() => {
-    io.make_folders("./{to}")
-    for name in io.list_names("./{from}") { io.copy_file("./{from}/{name}", "./{to}/{name}") }
-  })
-}
-
 test "whatever becomes of labs' folders, only the first lab gets to use a robot" (events: LabEvents)
     with scenarios {
   with_tool(() => {
@@ -574,13 +536,6 @@ table Climate | degrees: Int? {
 
 data ChamberDay { climates: [Climate; 2], can_list: Bool, arm: Arm }
 type ChamberDays = List<ChamberDay> where it.size <= 8
-
-// Each row of the report, as the tray's label and its status.
-fn statuses() -> Map<Text, Text> {
-  lines = run_command("report").stdout.lines()
-  status_at = lines[0].find_bytes("STATUS") else panic("the report has its headings")
-  Map.of(lines[1..], line => (line.words().list()[..2].join("/"), "{line[status_at..]}"))
-}
 
 // Each day has one round, in a run that's then killed.
 test "a test is marked with the furthest temperature that was listed while it grew" (
@@ -688,14 +643,6 @@ test "wherever trays are moved, each is marked by the shelf that it's listed on,
   })
 }
 
-// Leaves oat/1 on A1 at 45 °C, with its final count due.
-fn overheat_oat() {
-  _ = run_command("add oat -t 20 -d 7")
-  _ = run_for("lab", 1h)
-  Robot.temperatures["A1"] = 45
-  wait(168h)
-}
-
 test "a list that fails, or lacks the shelf, marks nothing and holds up no count" with scenarios {
   with_tool(() => {
     overheat_oat()
@@ -771,10 +718,6 @@ test "a mistyped folder isn't taken for a new one" with scenarios {
       == CommandResult { exit_code: 1, stderr: "germinate: there's no folder named {folder}\n" }
     expect Robot.ever_placed.is_empty()
   })
-}
-
-fn names_on_disk() -> List<Text> {
-  main_host().run_function(() => io.walk(".", _ => true).map(entry => entry.name))
 }
 
 test "only add and run make a folder, and only a lab's" with scenarios {
@@ -871,21 +814,6 @@ test "add is refused exactly when a name of digits comes straight after a day" (
   })
 }
 
-table Glyph      | text: Str  | is_space: Bool = false | is_control: Bool = false {
-  letter         | "a"
-  accented       | "é"
-  joiner         | "\u{200d}"
-  space          | " "        | true
-  no_break_space | "\u{a0}"   | true
-  wide_space     | "\u{3000}" | true
-  tab            | "\t"       | true                   | true
-  line_feed      | "\n"       | true                   | true
-  line_separator | "\u{2028}" | true                   | true
-  escape         | "\u{1b}"   | false                  | true
-  delete         | "\u{7f}"   | false                  | true
-  high_control   | "\u{9b}"   | false                  | true
-}
-
 test "a name is refused exactly when it has space at an end, or a control character"
     with scenarios {
   with_tool(() => {
@@ -946,15 +874,6 @@ test "a withdrawn lot keeps its name, and a run waits only for its tray to be ou
     expect finished.stderr() == "germinate: couldn't remove oat/1 from A1: jammed\n"
     expect Robot.trays.is_empty() and Robot.ever_placed == ["oat/1"]
   })
-}
-
-// Leaves oat/1 retested, oat/2 standing, rye/1 void and pea/1 waiting.
-fn test_some_lots() {
-  Robot.counts["oat/1"] = [70, 90]
-  _ = run_command("add oat rye -t 20 -d 1 -r 2")
-  _ = run_command("void rye/1 --because dropped")
-  _ = finish_lots()
-  _ = run_command("add pea -t 20 -d 1")
 }
 
 test "void names the test that it refuses, and changes nothing" with scenarios {
@@ -1045,10 +964,6 @@ test "a test that's voided as it's placed or counted gains nothing, and its tray
   }
 
   expect Robot.ever_placed == ["oat/1", "rye/1"] and not Robot.trays.has("oat/1")
-}
-
-fn saved_lot(name: Str) -> Lot {
-  main_host().run_function(() => book_file.load("lab")).lots[name]
 }
 
 test "a test that's voided before its turn in a round isn't sown" with scenarios {
@@ -1390,17 +1305,6 @@ test "an unfit test stands, unless it has a mark" with scenarios {
   })
 }
 
-// Every name below a folder, with what each file has in it.
-fn contents_of(folder: Path) -> List<(Text, Text)> {
-  main_host().run_function(() => {
-    io
-      .walk(folder, _ => true)
-      .map(
-        entry => (entry.name, if entry.stat.kind is :file { io.read_text(entry.path) } else { "" })
-      )
-  })
-}
-
 test "a lab that has a shelf booked in one robot is refused by another" with scenarios {
   with_tool(() => {
     write_file("r2/setup.json", `{}`)
@@ -1439,10 +1343,6 @@ type RobotEvents = List<RobotEvent> where it.size <= 10
 fn start_robot(side: Side) {
   main_host().run_function(() => io.remove_tree("./{side.name}"))
   write_file("{side.name}/setup.json", `{}`)
-}
-
-fn booked_trays() -> List<Tray> {
-  main_host().run_function(() => book_file.load("lab")).shelves.values()
 }
 
 test "whatever becomes of robots' folders, a lab only changes robots with no shelf booked" (
