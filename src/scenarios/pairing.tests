@@ -1,0 +1,297 @@
+// Which lab may be run on which robot.
+import file_details
+import io
+import server/scenarios {
+  CommandResult, main_host, read_file, run_command, start_command, wait, write_file,
+}
+import ../fake_robot { Arm, FakeRobot }
+import ../main { with_tool }
+import ../robot { Robot }
+import ./folder_helpers { contents_of, copy_folder }
+import ./helpers { booked_trays, run_for, run_to_end, statuses }
+
+with Robot = FakeRobot {}
+
+test "lots can be entered while the robot runs, but it can't be run twice" with scenarios {
+  with_tool(() => {
+    running = start_command("run --robot robot --every 6h")
+    wait(1h)
+    expect run_command(run_to_end) == CommandResult {
+      exit_code: 1,
+      stderr: "germinate: the robot is already being run for this lab\n",
+    }
+
+    _ = run_command("add oat rye pea -t 20 -d 7")
+    wait(24h)
+    expect Robot.ever_placed == ["oat/1", "rye/1"]
+    wait(24h * 14)
+    expect run_command("report").stdout.count("accepted") == 3 and running.exit_code() is none
+  })
+}
+
+test "a run gets a session exactly when no other has its lab or its robot" with scenarios {
+  with_tool(() => {
+    write_file("spare/setup.json", `{}`)
+    _ = start_command("run --robot robot")
+    wait(1m)
+    (lab, is_same_lab) = each(("lab", true), ("./lab/", true), ("other", false), ("robot", false))
+    (robot, is_same_robot) = each(
+      ("robot", true),
+      ("./robot/", true),
+      ("robot/.", true),
+      ("lab/../robot", true),
+      ("spare", false),
+    )
+
+    second = run_command("--lab {lab} run --robot {robot} --until-done")
+    is_refused = is_same_lab or is_same_robot
+    expect Robot.open.calls.size == if is_refused { 1 } else { 2 }
+    expect second.exit_code == if is_refused { 1 } else { 0 }
+    expect second.stderr.contains("the robot is already being run") == is_refused
+  })
+}
+
+test "a lab that was stopped before a placing doesn't get another lab's result" with scenarios {
+  with_tool(() => {
+    for lab in ["north", "south"] { _ = run_command("--lab {lab} add rye -t 20 -d 7") }
+    Robot.place.answer_next(:timed_out)
+    for lab in ["north", "south"] { _ = run_for(lab, 1h) }
+    expect Robot.ever_placed.is_empty()
+
+    expect start_command("--lab north {run_to_end}").wait_for_exit(24h * 8) == 0
+    expect Robot.ever_placed == ["rye/1"]
+    expect run_command("--lab south {run_to_end}").stderr.contains("another lab")
+  })
+}
+
+test "of two labs that start at once, just one gets the robot, whatever fails" with scenarios {
+  set_time_limit(120s)
+  with_tool(() => {
+    labs = ["north", "south"]
+    for lab in labs { _ = run_command("--lab {lab} add {lab} -t 20 -d 1") }
+    simulate(() => {
+      runs =
+        labs.map(lab => start_command("--lab {lab} run --robot robot --every 24h --until-done"))
+      for running in runs { _ = running.wait_for_exit(24h * 1000) }
+    })
+
+    // Any lab that has placed a tray has to be the one that can go on.
+    owners =
+      labs.filter(lab => start_command("--lab {lab} {run_to_end}").wait_for_exit(24h * 10) == 0)
+    expect owners.size == 1 and Robot.ever_placed == ["{owners[0]}/1"]
+  })
+}
+
+test "a lab that has a shelf booked in one robot is refused by another" with scenarios {
+  with_tool(() => {
+    write_file("r2/setup.json", `{}`)
+    _ = run_command("add oat -t 20 -d 7")
+
+    // Unless the arm works, the shelf is booked for a test that's still waiting.
+    Robot.arm = each(Arm.all)
+    first = start_command(run_to_end)
+    wait(1h)
+    if each(false, true) { first.signal(:kill) }
+    if each(false, true) { _ = run_command("void oat/1 --because slip") }
+
+    before = contents_of(".")
+    Robot.temperatures["A1"] = 30
+    Robot.trays.clear()
+    second = start_command("run --robot r2")
+    wait(1s)
+    expect not statuses()["oat/1"].contains("chamber")
+    expect second.exit_code() == 1 and second.stderr().contains("another robot")
+    expect contents_of(".") == before and Robot.open.calls.size == 1
+  })
+}
+
+test "a lab that's started on two robots at once books shelves in just one, whatever fails"
+    with scenarios {
+  set_time_limit(120s)
+  with_tool(() => {
+    for side in Side.all { start_robot(side) }
+    _ = run_command("add oat -t 20 -d 7")
+    simulate(() => {
+      runs = Side.all.map(side => start_command("run --robot {side.name} --every 6h"))
+      wait(1h)
+      for running in runs { running.signal(:kill) }
+      wait(1s)
+    })
+
+    // If no shelf has been booked yet, the first of these books one.
+    is_booked = not booked_trays().is_empty()
+    was_taken = Side.all.map(side => read_file("{side.name}/owner.txt") is not none)
+    allowed =
+      Side.all.filter(side => not run_for("lab", 1h, side.name).stderr().contains("another robot"))
+    expect allowed.size == 1
+    if is_booked { expect was_taken[Int(allowed[0])] }
+  })
+}
+
+type Side = north | south
+type Spelling = plain | dotted | roundabout | absolute | linked
+
+type LabEvent =
+  | run(Side, Spelling, Arm, is_long: Bool)
+  | run_a_copy(Side)
+  | start_afresh(Side)  // Its folder is deleted, and a new one takes the name.
+  | swap_folders
+
+type LabEvents = List<LabEvent> where it.size <= 8
+
+fn spell(side: Side, spelling: Spelling) -> Text {
+  match spelling {
+    :plain => side.name
+    :dotted => "./{side.name}/"
+    :roundabout => "{side.name}/../{side.name}"
+    :absolute => "/here/{side.name}"
+    :linked => "{side.name}.link"
+  }
+}
+
+// Every lab has a lot of the same name.
+fn start_lab(side: Side) {
+  main_host().run_function(() => io.remove_tree("./{side.name}"))
+  _ = run_command("--lab {side.name} add rye -t 20 -d 1")
+}
+
+test "whatever becomes of labs' folders, only the first lab gets to use a robot" (events: LabEvents)
+    with scenarios {
+  with_tool(() => {
+    for side in Side.all { start_lab(side) }
+    main_host().run_function(() => {
+      file_details.make_symlink("north", "north.link")
+      file_details.make_symlink("south", "south.link")
+    })
+
+    // The model knows a lab by whose records they are, and which folder they're in.
+    var records = [-1, -2], owner: Text? = none
+    for number, event in events {
+      (lab, folder, time): (Text, Text, Duration) = match event {
+        :run(side, spelling, arm, is_long) => {
+          Robot.arm = arm
+          (
+            "{records[Int(side)]} {side.name}",
+            spell(side, spelling),
+            if is_long { 25h } else { 1h },
+          )
+        }
+        :run_a_copy(side) => {
+          copy_folder(side.name, "copy{number}")
+          ("{records[Int(side)]} copy{number}", "copy{number}", 1h)
+        }
+        :start_afresh(side) => {
+          start_lab(side)
+          records[Int(side)] = number
+          continue
+        }
+        :swap_folders => {
+          expect main_host().run_function(() => io.swap("north", "south"))
+          records.swap(0, 1)
+          continue
+        }
+      }
+
+      if owner is none { owner = lab }
+      sessions = Robot.open.calls.size
+      running = run_for(folder, time)
+      if owner == lab {
+        expect Robot.open.calls.size == sessions + 1
+      } else {
+        expect Robot.open.calls.size == sessions
+        expect running.exit_code() == 1 and running.stderr().contains("another lab")
+      }
+    }
+  })
+}
+
+type RobotEvent =
+  | run(Side, Spelling, Arm, is_long: Bool)
+  | run_a_copy(Side)
+  | start_afresh(Side)
+  | swap_folders
+  | give_away(Side)  // Another lab takes it.
+  | hand_back(Side)
+  | free_the_lab  // This also leaves it like a lab from before they kept their robots.
+  | void_a_test
+
+type RobotEvents = List<RobotEvent> where it.size <= 10
+
+fn start_robot(side: Side) {
+  main_host().run_function(() => io.remove_tree("./{side.name}"))
+  write_file("{side.name}/setup.json", `{}`)
+}
+
+test "whatever becomes of robots' folders, a lab only changes robots with no shelf booked" (
+  events: RobotEvents,
+) with scenarios {
+  with_tool(() => {
+    for side in Side.all { start_robot(side) }
+    main_host().run_function(() => {
+      file_details.make_symlink("north", "north.link")
+      file_details.make_symlink("south", "south.link")
+    })
+
+    // The model knows a robot by which machine it is, and which folder it's in.
+    var machines = [-1, -2], given_away = Set<Int>(), in_use: Text? = none
+    for number, event in [RobotEvent.run(:north, :plain, :working, false)] + events {
+      (side, place, folder, time): (Side, Text, Text, Duration) = match event {
+        :run(side, spelling, arm, is_long) => {
+          Robot.arm = arm
+          (side, side.name, spell(side, spelling), if is_long { 73h } else { 1h })
+        }
+        :run_a_copy(side) => {
+          copy_folder(side.name, "copy{number}")
+          (side, "copy{number}", "copy{number}", 1h)
+        }
+        :start_afresh(side) => {
+          start_robot(side)
+          machines[Int(side)] = number
+          continue
+        }
+        :swap_folders => {
+          expect main_host().run_function(() => io.swap("north", "south"))
+          machines.swap(0, 1)
+          continue
+        }
+        :give_away(side) => {
+          write_file("{side.name}/owner.txt", "/elsewhere\n")
+          given_away.add(machines[Int(side)])
+          continue
+        }
+        :hand_back(side) => {
+          main_host().run_function(() => io.remove("./{side.name}/owner.txt"))
+          _ = given_away.swap_remove(machines[Int(side)])
+          continue
+        }
+        :free_the_lab => {
+          main_host().run_function(() => io.remove("lab/robot.txt"))
+          in_use = none
+          continue
+        }
+        :void_a_test => {
+          if booked_trays().first() is some(tray) {
+            _ = run_command("void {tray.label()} --because slip")
+          }
+
+          continue
+        }
+      }
+
+      _ = run_command("add lot{number} -t 20 -d 1")
+      robot = "{machines[Int(side)]} {place}"
+      is_tied = in_use is not none and in_use != robot and not booked_trays().is_empty()
+      before = contents_of(".")
+      sessions = Robot.open.calls.size
+      running = run_for("lab", time, folder)
+      if is_tied or given_away.has(machines[Int(side)]) {
+        expect Robot.open.calls.size == sessions and contents_of(".") == before
+        expect running.exit_code() == 1
+        expect running.stderr().contains(if is_tied { "another robot" } else { "another lab" })
+      } else {
+        expect Robot.open.calls.size == sessions + 1
+        in_use = robot
+      }
+    }
+  })
+}
