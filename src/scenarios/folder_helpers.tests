@@ -2,19 +2,11 @@
 import io
 import server/scenarios { main_host }
 
-pub fn names_on_disk() -> List<Text> {
-  main_host().run_function(() => io.walk(".", _ => true).map(entry => entry.name))
-}
-
-// Every name below a folder, with what each file has in it.
-pub fn contents_of(folder: Path) -> List<(Text, Text)> {
-  main_host().run_function(() => {
-    io
-      .walk(folder, _ => true)
-      .map(
-        entry => (entry.name, if entry.stat.kind is :file { io.read_text(entry.path) } else { "" })
-      )
-  })
+// Every name on the disk, with what each file has in it.
+pub fn disk_contents() -> List<(Text, Text)> {
+  main_host().run_function(() => io.walk(".", _ => true).map(entry => {
+    (entry.name, if entry.stat.kind is :file { io.read_text(entry.path) } else { "" })
+  }))
 }
 
 pub fn copy_folder(from: Str, to: Str) {

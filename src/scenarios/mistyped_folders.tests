@@ -5,7 +5,7 @@ import server/scenarios { CommandResult, main_host, run_command, write_file }
 import ../fake_robot { FakeRobot }
 import ../main { with_tool }
 import ../robot { Robot }
-import ./folder_helpers { names_on_disk }
+import ./folder_helpers { disk_contents }
 
 with Robot = FakeRobot {}
 
@@ -24,7 +24,7 @@ test "only add and run make a folder, and only a lab's" with scenarios {
     _ = run_command("add oat -t 20 -d 7")
     write_file("file", "")
     main_host().run_function(() => file_details.make_symlink("gone", "broken"))
-    before = names_on_disk()
+    before = disk_contents()
 
     missing = each("new", "new/", "new/er", "lab/new", "file", "file/new", "broken")
     command = each(
@@ -38,7 +38,7 @@ test "only add and run make a folder, and only a lab's" with scenarios {
 
     result = run_command(command)
     expect result.exit_code == 1 and result.stdout == "" and result.stderr.contains(missing)
-    expect names_on_disk() == before and Robot.open never called
+    expect disk_contents() == before and Robot.open never called
 
     making = each("add oat -t 20 -d 7", "run --robot robot --until-done")
     for then in [making, "report"] { expect run_command("--lab fresh/lab {then}").exit_code == 0 }
@@ -49,13 +49,13 @@ test "an empty folder isn't taken for a robot's, and nothing is written" with sc
   with_tool(() => {
     _ = run_command("add oat -t 20 -d 7")
     main_host().run_function(() => io.make_folders("empty"))
-    before = names_on_disk()
+    before = disk_contents()
     lab = each("lab", "fresh", "empty")
     expect run_command("--lab {lab} run --robot empty --until-done") == CommandResult {
       exit_code: 1,
       stderr: "germinate: the robot's folder empty is missing or empty\n",
     }
 
-    expect names_on_disk() == before and Robot.open never called
+    expect disk_contents() == before and Robot.open never called
   })
 }

@@ -7,7 +7,7 @@ import server/scenarios {
 import ../fake_robot { Arm, FakeRobot }
 import ../main { with_tool }
 import ../robot { Robot }
-import ./folder_helpers { contents_of, copy_folder }
+import ./folder_helpers { copy_folder, disk_contents }
 import ./helpers { booked_trays, run_for, run_to_end, statuses }
 
 with Robot = FakeRobot {}
@@ -94,14 +94,14 @@ test "a lab that has a shelf booked in one robot is refused by another" with sce
     if each(false, true) { first.signal(:kill) }
     if each(false, true) { _ = run_command("void oat/1 --because slip") }
 
-    before = contents_of(".")
+    before = disk_contents()
     Robot.temperatures["A1"] = 30
     Robot.trays.clear()
     second = start_command("run --robot r2")
     wait(1s)
     expect not statuses()["oat/1"].contains("chamber")
     expect second.exit_code() == 1 and second.stderr().contains("another robot")
-    expect contents_of(".") == before and Robot.open.calls.size == 1
+    expect disk_contents() == before and Robot.open.calls.size == 1
   })
 }
 
@@ -281,11 +281,11 @@ test "whatever becomes of robots' folders, a lab only changes robots with no she
       _ = run_command("add lot{number} -t 20 -d 1")
       robot = "{machines[Int(side)]} {place}"
       is_tied = in_use is not none and in_use != robot and not booked_trays().is_empty()
-      before = contents_of(".")
+      before = disk_contents()
       sessions = Robot.open.calls.size
       running = run_for("lab", time, folder)
       if is_tied or given_away.has(machines[Int(side)]) {
-        expect Robot.open.calls.size == sessions and contents_of(".") == before
+        expect Robot.open.calls.size == sessions and disk_contents() == before
         expect running.exit_code() == 1
         expect running.stderr().contains(if is_tied { "another robot" } else { "another lab" })
       } else {

@@ -5,12 +5,19 @@ import server/scenarios { HostProcess, main_host, run_command, start_command, wa
 import ../fake_robot { FakeRobot, Placed, Slow }
 import ../main { with_tool }
 import ../robot { Robot }
-import ./folder_helpers { contents_of, copy_folder }
+import ./folder_helpers { copy_folder, disk_contents }
 import ./helpers { run_for, run_to_end }
 
 with Robot = FakeRobot {}
 
-// What becomes of one of north's folders while its run is going.
+// One of the folders that north's run uses: the link that it's given, where that leads, and south's
+// folder of the same kind.
+table Target | link: Str | north: Str | south: Str {
+  lab        | "lab"     | "north"    | "south"
+  robot      | "arm"     | "r1"       | "r2"
+}
+
+// What becomes of that folder while the run is going.
 type Upheaval =
   | deleted
   | renamed
@@ -22,7 +29,8 @@ type Upheaval =
   | unlinked
   | refilled  // It stays, but its files are overwritten with south's.
 
-fn upheave(upheaval: Upheaval, link: Str, north: Str, south: Str) {
+fn upheave(target: Target, upheaval: Upheaval) {
+  (link, north, south) = (target.link, target.north, target.south)
   main_host().run_function(() => {
     if upheaval is :deleted { io.remove_tree("./{north}") }
     if upheaval is :renamed | :made_a_file | :copied { io.rename("./{north}", "old") }
@@ -47,11 +55,6 @@ const rye_is_due = `{"lots":{"rye":{"method":{"temperature":20,"replicates":2,"c
   + `"latest":{"growing":{"placed_at":"2027-02-28T09:00:00Z"}}}},`
   + `"shelves":{"A1":{"lot":"rye","test_number":1}}}`
 
-fn overheat_rye() {
-  Robot.trays["rye/1"] = Placed { shelf: "A1", at: Clock.now() }
-  Robot.temperatures["A1"] = 45
-}
-
 // South has rye/1 growing in r2. North, through the links `lab` and `arm`, is this far into a run
 // that marks, counts and removes its own rye/1 in r1, and places oat/1.
 fn start_north(minute: Int) -> HostProcess {
@@ -74,17 +77,19 @@ fn start_north(minute: Int) -> HostProcess {
   running
 }
 
-test "whenever and however its lab is replaced, a run stops and writes nothing" with scenarios {
-  (upheaval, minute) = (each(Upheaval.all), each_minute())
-  overheat_rye()
+// Expects north's run to stop, to say which folder has changed, and to write nothing more.
+fn check_run_stops(target: Target, upheaval: Upheaval, minute: Int) {
+  Robot.trays["rye/1"] = Placed { shelf: "A1", at: Clock.now() }
+  Robot.temperatures["A1"] = 45
   with Robot = Slow { look_time: 1m } {
     with_tool(() => {
       running = start_north(minute)
-      upheave(upheaval, "lab", "north", "south")
-      before = contents_of(".")
+      upheave(target, upheaval)
+      before = disk_contents()
       wait(9m)
-      expect contents_of(".") == before
-      expect running.exit_code() == 1 and running.stderr().contains("the lab's folder lab ")
+      expect disk_contents() == before
+      expect running.exit_code() == 1
+      expect running.stderr().contains("the {target.name}'s folder {target.link} ")
     })
   }
 }
@@ -99,20 +104,14 @@ fn robot_calls() -> Int {
     + Robot.remove.calls.size
 }
 
+test "whenever and however its lab is replaced, a run stops and writes nothing" with scenarios {
+  check_run_stops(:lab, each(Upheaval.all), each_minute())
+}
+
 test "whenever and however its robot is replaced, a run stops and believes no more of it"
     with scenarios {
   (upheaval, minute) = (each(Upheaval.all), each_minute())
-  overheat_rye()
-  with Robot = Slow { look_time: 1m } {
-    with_tool(() => {
-      running = start_north(minute)
-      upheave(upheaval, "arm", "r1", "r2")
-      before = contents_of(".")
-      wait(9m)
-      expect contents_of(".") == before
-      expect running.exit_code() == 1 and running.stderr().contains("the robot's folder arm ")
-    })
-  }
+  check_run_stops(:robot, upheaval, minute)
 
   // The call that was under way is the last. The pause comes after the eighth.
   expect robot_calls() == minute / 2 + if minute < 16 { 1 } else { 0 }
