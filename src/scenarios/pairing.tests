@@ -5,6 +5,7 @@ import server/scenarios {
   CommandResult, main_host, read_file, run_command, start_command, wait, write_file,
 }
 import ../fake_robot { Arm, FakeRobot }
+import ../identity { Role }
 import ../main { with_tool }
 import ../robot { Robot }
 import ./folder_helpers { copy_folder, disk_contents }
@@ -109,10 +110,11 @@ test "a lab that's started on two robots at once books shelves in just one, what
     with scenarios {
   set_time_limit(120s)
   with_tool(() => {
-    for side in Side.all { start_robot(side) }
+    robots = ["north", "south"]
+    for robot in robots { write_file("{robot}/setup.json", `{}`) }
     _ = run_command("add oat -t 20 -d 7")
     simulate(() => {
-      runs = Side.all.map(side => start_command("run --robot {side.name} --every 6h"))
+      runs = robots.map(robot => start_command("run --robot {robot} --every 6h"))
       wait(1h)
       for running in runs { running.signal(:kill) }
       wait(1s)
@@ -120,24 +122,16 @@ test "a lab that's started on two robots at once books shelves in just one, what
 
     // If no shelf has been booked yet, the first of these books one.
     is_booked = not booked_trays().is_empty()
-    was_taken = Side.all.map(side => read_file("{side.name}/owner.txt") is not none)
+    taken = robots.filter(robot => read_file("{robot}/owner.txt") is not none)
     allowed =
-      Side.all.filter(side => not run_for("lab", 1h, side.name).stderr().contains("another robot"))
+      robots.filter(robot => not run_for("lab", 1h, robot).stderr().contains("another robot"))
     expect allowed.size == 1
-    if is_booked { expect was_taken[Int(allowed[0])] }
+    if is_booked { expect taken.has(allowed[0]) }
   })
 }
 
 type Side = north | south
 type Spelling = plain | dotted | roundabout | absolute | linked
-
-type LabEvent =
-  | run(Side, Spelling, Arm, is_long: Bool)
-  | run_a_copy(Side)
-  | start_afresh(Side)  // Its folder is deleted, and a new one takes the name.
-  | swap_folders
-
-type LabEvents = List<LabEvent> where it.size <= 8
 
 fn spell(side: Side, spelling: Spelling) -> Text {
   match spelling {
@@ -149,53 +143,80 @@ fn spell(side: Side, spelling: Spelling) -> Text {
   }
 }
 
-// Every lab has a lot of the same name.
-fn start_lab(side: Side) {
-  main_host().run_function(() => io.remove_tree("./{side.name}"))
-  _ = run_command("--lab {side.name} add rye -t 20 -d 1")
+type FolderEvent =
+  | run(Side, Spelling, Arm, is_long: Bool)
+  | run_a_copy(Side)
+  | start_afresh(Side)  // Its folder is deleted, and a new one takes the name.
+  | swap_folders
+
+// The folders north and south, which are both labs' or both robots'. The model gives each lab or
+// robot a serial number, which goes with its files when they're moved or copied.
+type Folders { role: Role, serials: [Int; 2] = [-1, -2] }
+
+// A run that an event asks for. `path` is how its command line spells the folder.
+data Attempt { serial: Int, folder: Text, path: Text, is_long: Bool = false }
+
+// The model knows a lab or a robot by whose files they are, and which folder they're in.
+fn Attempt.identity(self) -> Text { "{@serial} {@folder}" }
+
+fn Folders.new(role: Role) -> Folders {
+  folders = Folders { role }
+  for side in Side.all { folders.start_afresh(side) }
+  main_host().run_function(() => {
+    file_details.make_symlink("north", "north.link")
+    file_details.make_symlink("south", "south.link")
+  })
+
+  folders
 }
+
+// Every lab has a lot of the same name.
+fn Folders.start_afresh(self, side: Side) {
+  main_host().run_function(() => io.remove_tree("./{side.name}"))
+  match @role {
+    :lab => _ = run_command("--lab {side.name} add rye -t 20 -d 1")
+    :robot => write_file("{side.name}/setup.json", `{}`)
+  }
+}
+
+// Returns the run that's to follow, if any. No two events may have the same number.
+fn Folders.apply(edit self, event: FolderEvent, number: Int) -> Attempt? {
+  match event {
+    :run(side, spelling, arm, is_long) => {
+      Robot.arm = arm
+      path = spell(side, spelling)
+      Attempt { serial: @serials[Int(side)], folder: side.name, path, is_long }
+    }
+    :run_a_copy(side) => {
+      folder = "copy{number}"
+      copy_folder(side.name, folder)
+      Attempt { serial: @serials[Int(side)], folder, path: folder }
+    }
+    :start_afresh(side) => {
+      @start_afresh(side)
+      @serials[Int(side)] = number
+      none
+    }
+    :swap_folders => {
+      expect main_host().run_function(() => io.swap("north", "south"))
+      @serials.swap(0, 1)
+      none
+    }
+  }
+}
+
+type LabEvents = List<FolderEvent> where it.size <= 8
 
 test "whatever becomes of labs' folders, only the first lab gets to use a robot" (events: LabEvents)
     with scenarios {
   with_tool(() => {
-    for side in Side.all { start_lab(side) }
-    main_host().run_function(() => {
-      file_details.make_symlink("north", "north.link")
-      file_details.make_symlink("south", "south.link")
-    })
-
-    // The model knows a lab by whose records they are, and which folder they're in.
-    var records = [-1, -2], owner: Text? = none
+    var labs = Folders.new(:lab), owner: Text? = none
     for number, event in events {
-      (lab, folder, time): (Text, Text, Duration) = match event {
-        :run(side, spelling, arm, is_long) => {
-          Robot.arm = arm
-          (
-            "{records[Int(side)]} {side.name}",
-            spell(side, spelling),
-            if is_long { 25h } else { 1h },
-          )
-        }
-        :run_a_copy(side) => {
-          copy_folder(side.name, "copy{number}")
-          ("{records[Int(side)]} copy{number}", "copy{number}", 1h)
-        }
-        :start_afresh(side) => {
-          start_lab(side)
-          records[Int(side)] = number
-          continue
-        }
-        :swap_folders => {
-          expect main_host().run_function(() => io.swap("north", "south"))
-          records.swap(0, 1)
-          continue
-        }
-      }
-
-      if owner is none { owner = lab }
+      lab = labs.apply(event, number) else continue
+      if owner is none { owner = lab.identity() }
       sessions = Robot.open.calls.size
-      running = run_for(folder, time)
-      if owner == lab {
+      running = run_for(lab.path, if lab.is_long { 25h } else { 1h })
+      if owner == lab.identity() {
         expect Robot.open.calls.size == sessions + 1
       } else {
         expect Robot.open.calls.size == sessions
@@ -205,92 +226,54 @@ test "whatever becomes of labs' folders, only the first lab gets to use a robot"
   })
 }
 
-type RobotEvent =
-  | run(Side, Spelling, Arm, is_long: Bool)
-  | run_a_copy(Side)
-  | start_afresh(Side)
-  | swap_folders
+// Something that's done on purpose, and changes which robots the lab may use.
+type Handover =
   | give_away(Side)  // Another lab takes it.
   | hand_back(Side)
   | free_the_lab  // This also leaves it like a lab from before they kept their robots.
   | void_a_test
 
+type RobotEvent = folders(FolderEvent) | handover(Handover)
 type RobotEvents = List<RobotEvent> where it.size <= 10
-
-fn start_robot(side: Side) {
-  main_host().run_function(() => io.remove_tree("./{side.name}"))
-  write_file("{side.name}/setup.json", `{}`)
-}
 
 test "whatever becomes of robots' folders, a lab only changes robots with no shelf booked" (
   events: RobotEvents,
 ) with scenarios {
   with_tool(() => {
-    for side in Side.all { start_robot(side) }
-    main_host().run_function(() => {
-      file_details.make_symlink("north", "north.link")
-      file_details.make_symlink("south", "south.link")
-    })
-
-    // The model knows a robot by which machine it is, and which folder it's in.
-    var machines = [-1, -2], given_away = Set<Int>(), in_use: Text? = none
-    for number, event in [RobotEvent.run(:north, :plain, :working, false)] + events {
-      (side, place, folder, time): (Side, Text, Text, Duration) = match event {
-        :run(side, spelling, arm, is_long) => {
-          Robot.arm = arm
-          (side, side.name, spell(side, spelling), if is_long { 73h } else { 1h })
-        }
-        :run_a_copy(side) => {
-          copy_folder(side.name, "copy{number}")
-          (side, "copy{number}", "copy{number}", 1h)
-        }
-        :start_afresh(side) => {
-          start_robot(side)
-          machines[Int(side)] = number
-          continue
-        }
-        :swap_folders => {
-          expect main_host().run_function(() => io.swap("north", "south"))
-          machines.swap(0, 1)
-          continue
-        }
-        :give_away(side) => {
+    var robots = Folders.new(:robot), given_away = Set<Int>(), in_use: Text? = none
+    for number, event in [RobotEvent.folders(:run(:north, :plain, :working, false))] + events {
+      match event {
+        :handover(:give_away(side)) => {
           write_file("{side.name}/owner.txt", "/elsewhere\n")
-          given_away.add(machines[Int(side)])
-          continue
+          given_away.add(robots.serials[Int(side)])
         }
-        :hand_back(side) => {
+        :handover(:hand_back(side)) => {
           main_host().run_function(() => io.remove("./{side.name}/owner.txt"))
-          _ = given_away.swap_remove(machines[Int(side)])
-          continue
+          _ = given_away.swap_remove(robots.serials[Int(side)])
         }
-        :free_the_lab => {
+        :handover(:free_the_lab) => {
           main_host().run_function(() => io.remove("lab/robot.txt"))
           in_use = none
-          continue
         }
-        :void_a_test => {
-          if booked_trays().first() is some(tray) {
-            _ = run_command("void {tray.label()} --because slip")
+        :handover(:void_a_test) => if booked_trays().first() is some(tray) {
+          _ = run_command("void {tray.label()} --because slip")
+        }
+        :folders(change) => if robots.apply(change, number) is some(robot) {
+          _ = run_command("add lot{number} -t 20 -d 1")
+          is_tied =
+            in_use is not none and in_use != robot.identity() and not booked_trays().is_empty()
+          before = disk_contents()
+          sessions = Robot.open.calls.size
+          running = run_for("lab", if robot.is_long { 73h } else { 1h }, robot.path)
+          if is_tied or given_away.has(robot.serial) {
+            expect Robot.open.calls.size == sessions and disk_contents() == before
+            expect running.exit_code() == 1
+            expect running.stderr().contains(if is_tied { "another robot" } else { "another lab" })
+          } else {
+            expect Robot.open.calls.size == sessions + 1
+            in_use = robot.identity()
           }
-
-          continue
         }
-      }
-
-      _ = run_command("add lot{number} -t 20 -d 1")
-      robot = "{machines[Int(side)]} {place}"
-      is_tied = in_use is not none and in_use != robot and not booked_trays().is_empty()
-      before = disk_contents()
-      sessions = Robot.open.calls.size
-      running = run_for("lab", time, folder)
-      if is_tied or given_away.has(machines[Int(side)]) {
-        expect Robot.open.calls.size == sessions and disk_contents() == before
-        expect running.exit_code() == 1
-        expect running.stderr().contains(if is_tied { "another robot" } else { "another lab" })
-      } else {
-        expect Robot.open.calls.size == sessions + 1
-        in_use = robot
       }
     }
   })
