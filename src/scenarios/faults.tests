@@ -1,12 +1,15 @@
 // Carrying on when the robot's library, the tool or the disk fails.
 import glue
 import sim
-import server/scenarios { read_file, run_command, start_command, wait }
+import server/scenarios { read_file, run_command, start_command, wait, write_file }
 import ../fake_robot { FakeRobot, Unreliable }
 import ../main { with_tool }
 import ../robot { Robot }
 import ../viability { Replicates }
-import ./helpers { check_retests_follow_final_counts, finish_lots, run_to_end }
+import ./helpers {
+  booked_trays, check_retests_follow_final_counts, finish_lots, overheat_oat, run_for, run_to_end,
+  statuses,
+}
 
 with Robot = FakeRobot {}
 
@@ -147,5 +150,93 @@ test "after a kill, a power cut or a bad disk, the next run finishes the work" w
     expect Robot.ever_placed == ["oat/1", "oat/2", "rye/1"] and Robot.trays.is_empty()
     expect run_command("report").stdout.count("accepted") == 2
     check_retests_follow_final_counts()
+  })
+}
+
+test "after a kill, a power cut or a bad disk, no mark is lost" with scenarios {
+  set_time_limit(120s)
+  with_tool(() => {
+    overheat_oat()
+    var logged = ""
+    simulate(() => {
+      running = start_command(run_to_end)
+      _ = running.wait_for_exit(24h * 1000)
+      logged = running.stderr()
+    })
+
+    // A count goes ahead after a list that fails, and then nothing has been seen.
+    was_counted = statuses()["oat/1"].starts_with("accepted")
+    was_seen =
+      logged.contains("45 °C") or was_counted and not logged.contains("couldn't list the shelves")
+    Robot.temperatures["A1"] = 20
+    _ = finish_lots()
+    if was_seen {
+      expect statuses()["oat/1"].ends_with(" (chamber was at 45 °C)")
+    }
+  })
+}
+
+test "a voiding beside a run leaves no tray behind, through a kill, a power cut or a bad disk"
+    with scenarios {
+  set_time_limit(120s)
+  with_tool(() => {
+    Robot.temperatures = Map.of_pairs([("A1", 20)])
+    _ = run_command("add oat -t 20 -d 70000")
+    _ = run_command("add rye -t 20 -d 1")
+    simulate(() => {
+      running = start_command("run --robot robot --every 24h --until-done")
+      wait(each(0s, 1h))
+      _ = run_command("void oat/1 --because slip")
+      _ = running.wait_for_exit(24h * 4)
+      running.signal(:kill)
+      wait(1s)
+    })
+
+    _ = run_command("void oat/1 --because slip")
+    _ = finish_lots()
+    expect Robot.trays.is_empty()
+    expect statuses()["oat/1"] == "void: slip" and statuses()["rye/1"].starts_with("accepted")
+  })
+}
+
+test "of two labs that start at once, just one gets the robot, whatever fails" with scenarios {
+  set_time_limit(120s)
+  with_tool(() => {
+    labs = ["north", "south"]
+    for lab in labs { _ = run_command("--lab {lab} add {lab} -t 20 -d 1") }
+    simulate(() => {
+      runs =
+        labs.map(lab => start_command("--lab {lab} run --robot robot --every 24h --until-done"))
+      for running in runs { _ = running.wait_for_exit(24h * 1000) }
+    })
+
+    // Any lab that has placed a tray has to be the one that can go on.
+    owners =
+      labs.filter(lab => start_command("--lab {lab} {run_to_end}").wait_for_exit(24h * 10) == 0)
+    expect owners.size == 1 and Robot.ever_placed == ["{owners[0]}/1"]
+  })
+}
+
+test "a lab that's started on two robots at once books shelves in just one, whatever fails"
+    with scenarios {
+  set_time_limit(120s)
+  with_tool(() => {
+    robots = ["north", "south"]
+    for robot in robots { write_file("{robot}/setup.json", `{}`) }
+    _ = run_command("add oat -t 20 -d 7")
+    simulate(() => {
+      runs = robots.map(robot => start_command("run --robot {robot} --every 6h"))
+      wait(1h)
+      for running in runs { running.signal(:kill) }
+      wait(1s)
+    })
+
+    // If no shelf has been booked yet, the first of these books one.
+    is_booked = not booked_trays().is_empty()
+    taken = robots.filter(robot => read_file("{robot}/owner.txt") is not none)
+    allowed =
+      robots.filter(robot => not run_for("lab", 1h, robot).stderr().contains("another robot"))
+    expect allowed.size == 1
+    if is_booked { expect taken.has(allowed[0]) }
   })
 }

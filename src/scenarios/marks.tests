@@ -176,29 +176,6 @@ test "a chamber is checked even if the robot's other calls fail" with scenarios 
   })
 }
 
-test "after a kill, a power cut or a bad disk, no mark is lost" with scenarios {
-  set_time_limit(120s)
-  with_tool(() => {
-    overheat_oat()
-    var logged = ""
-    simulate(() => {
-      running = start_command(run_to_end)
-      _ = running.wait_for_exit(24h * 1000)
-      logged = running.stderr()
-    })
-
-    // A count goes ahead after a list that fails, and then nothing has been seen.
-    was_counted = statuses()["oat/1"].starts_with("accepted")
-    was_seen =
-      logged.contains("45 °C") or was_counted and not logged.contains("couldn't list the shelves")
-    Robot.temperatures["A1"] = 20
-    _ = finish_lots()
-    if was_seen {
-      expect statuses()["oat/1"].ends_with(" (chamber was at 45 °C)")
-    }
-  })
-}
-
 test "a count that falls is marked, but only in the report" with scenarios {
   with_tool(() => {
     Robot.counts["rye/1"] = [80, 82]

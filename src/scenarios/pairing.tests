@@ -1,9 +1,7 @@
 // Which lab may be run on which robot.
 import file_details
 import io
-import server/scenarios {
-  CommandResult, main_host, read_file, run_command, start_command, wait, write_file,
-}
+import server/scenarios { CommandResult, main_host, run_command, start_command, wait, write_file }
 import ../fake_robot { Arm, FakeRobot }
 import ../identity { Role }
 import ../main { with_tool }
@@ -65,24 +63,6 @@ test "a lab that was stopped before a placing doesn't get another lab's result" 
   })
 }
 
-test "of two labs that start at once, just one gets the robot, whatever fails" with scenarios {
-  set_time_limit(120s)
-  with_tool(() => {
-    labs = ["north", "south"]
-    for lab in labs { _ = run_command("--lab {lab} add {lab} -t 20 -d 1") }
-    simulate(() => {
-      runs =
-        labs.map(lab => start_command("--lab {lab} run --robot robot --every 24h --until-done"))
-      for running in runs { _ = running.wait_for_exit(24h * 1000) }
-    })
-
-    // Any lab that has placed a tray has to be the one that can go on.
-    owners =
-      labs.filter(lab => start_command("--lab {lab} {run_to_end}").wait_for_exit(24h * 10) == 0)
-    expect owners.size == 1 and Robot.ever_placed == ["{owners[0]}/1"]
-  })
-}
-
 test "a lab that has a shelf booked in one robot is refused by another" with scenarios {
   with_tool(() => {
     write_file("r2/setup.json", `{}`)
@@ -103,30 +83,6 @@ test "a lab that has a shelf booked in one robot is refused by another" with sce
     expect not statuses()["oat/1"].contains("chamber")
     expect second.exit_code() == 1 and second.stderr().contains("another robot")
     expect disk_contents() == before and Robot.open.calls.size == 1
-  })
-}
-
-test "a lab that's started on two robots at once books shelves in just one, whatever fails"
-    with scenarios {
-  set_time_limit(120s)
-  with_tool(() => {
-    robots = ["north", "south"]
-    for robot in robots { write_file("{robot}/setup.json", `{}`) }
-    _ = run_command("add oat -t 20 -d 7")
-    simulate(() => {
-      runs = robots.map(robot => start_command("run --robot {robot} --every 6h"))
-      wait(1h)
-      for running in runs { running.signal(:kill) }
-      wait(1s)
-    })
-
-    // If no shelf has been booked yet, the first of these books one.
-    is_booked = not booked_trays().is_empty()
-    taken = robots.filter(robot => read_file("{robot}/owner.txt") is not none)
-    allowed =
-      robots.filter(robot => not run_for("lab", 1h, robot).stderr().contains("another robot"))
-    expect allowed.size == 1
-    if is_booked { expect taken.has(allowed[0]) }
   })
 }
 

@@ -187,29 +187,6 @@ test "a void tray is removed even if it had lost its shelf, and a run waits for 
   })
 }
 
-test "a voiding beside a run leaves no tray behind, through a kill, a power cut or a bad disk"
-    with scenarios {
-  set_time_limit(120s)
-  with_tool(() => {
-    Robot.temperatures = Map.of_pairs([("A1", 20)])
-    _ = run_command("add oat -t 20 -d 70000")
-    _ = run_command("add rye -t 20 -d 1")
-    simulate(() => {
-      running = start_command("run --robot robot --every 24h --until-done")
-      wait(each(0s, 1h))
-      _ = run_command("void oat/1 --because slip")
-      _ = running.wait_for_exit(24h * 4)
-      running.signal(:kill)
-      wait(1s)
-    })
-
-    _ = run_command("void oat/1 --because slip")
-    _ = finish_lots()
-    expect Robot.trays.is_empty()
-    expect statuses()["oat/1"] == "void: slip" and statuses()["rye/1"].starts_with("accepted")
-  })
-}
-
 test "a test that's said to be void already stays void through a power cut" with scenarios {
   with_tool(() => {
     _ = run_command("add oat -t 20 -d 7")
