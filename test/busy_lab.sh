@@ -1,6 +1,6 @@
 #!/bin/sh
-# Runs the built program, $PROGRAM, on many more lots than shelves, with some entered meanwhile.
-set -eu
+# Runs the built program on many more lots than shelves, with some entered meanwhile.
+. "$(dirname "$0")/helpers.sh"
 lots=${LOTS:-200}
 
 mkdir robot
@@ -12,16 +12,16 @@ cat > robot/setup.json <<'END'
 }
 END
 
-"$PROGRAM" add $(seq -f 'oat%g' "$lots") -t 20 -d 4 -d 7
+germinate add $(seq -f 'oat%g' "$lots") -t 20 -d 4 -d 7
 timeout 300 "$PROGRAM" run --robot robot --every 1ms --until-done > out 2> err &
 running=$!
-for number in $(seq 10); do "$PROGRAM" add "maize$number" -t 25 -d 7 -r 3; done
+for number in $(seq 10); do germinate add "maize$number" -t 25 -d 7 -r 3; done
 wait "$running"
 
 # The first run may have finished before the last lot was entered.
 timeout 300 "$PROGRAM" run --robot robot --every 1ms --until-done >> out
 
-"$PROGRAM" report > report
+germinate report > report
 test "$(grep -c accepted report)" = "$((lots + 10))"
 test "$(grep -c ' place ' robot/moves.log)" = "$(grep -c -e accepted -e 'retest booked' report)"
 

@@ -1,6 +1,6 @@
 #!/bin/sh
-# Runs the built program, $PROGRAM, with a library that dies at each of its calls in turn.
-set -eu
+# Runs the built program with a library that dies at each of its calls in turn.
+. "$(dirname "$0")/helpers.sh"
 
 # Tests one lot in a new folder, with crashes at the calls in $1, and sets `code`.
 run_with_crashes() {
@@ -14,9 +14,9 @@ run_with_crashes() {
 }
 END
 
-  "$PROGRAM" add oat -t 20 -d 1 -r 2
+  germinate add oat -t 20 -d 1 -r 2
   code=0
-  timeout 60 "$PROGRAM" run --robot robot --every 1ms --until-done > out 2> err || code=$?
+  germinate run --robot robot --every 1ms --until-done > out 2> err || code=$?
 }
 
 run_with_crashes 1000
@@ -27,7 +27,7 @@ test "$calls" -ge 7
 for call in $(seq "$calls"); do
   run_with_crashes "$call, $((call + 1))"
   if [ "$call" = 1 ]; then expected="1 waiting"; else expected="0 accepted"; fi
-  outcome="$code $("$PROGRAM" report | grep -o -e waiting -e growing -e accepted)"
+  outcome="$code $(germinate report | grep -o -e waiting -e growing -e accepted)"
   if [ "$outcome" != "$expected" ] || ! grep -q "^germinate: .*library crashed" err; then
     echo "after a crash at call $call, expected '$expected' and a message, but got '$outcome'"
     cat err

@@ -1,6 +1,6 @@
 #!/bin/sh
-# Runs the built program, $PROGRAM, with a Python library whose process really dies.
-set -eu
+# Runs the built program with a Python library whose process really dies.
+. "$(dirname "$0")/helpers.sh"
 
 mkdir robot
 cat > robot/setup.json <<'END'
@@ -12,14 +12,13 @@ cat > robot/setup.json <<'END'
 }
 END
 
-"$PROGRAM" add oat rye -t 20 -d 4 -d 7 -r 2
-timeout 60 "$PROGRAM" run --robot robot --every 1ms --until-done > out 2> err
+germinate add oat rye -t 20 -d 4 -d 7 -r 2
+germinate run --robot robot --every 1ms --until-done > out 2> err
 for action in place count remove; do
   grep "couldn't $action .*: the robot's library crashed" err > /dev/null
 done
 
-"$PROGRAM" report > report
-diff - report <<'END'
+prints report <<'END'
 LOT  TEST  SHELF  SEEDLINGS  VIABILITY  STATUS
 oat  1            70 90                 retest booked: spread 20 exceeds 12 for a mean of 80%
 oat  2            80 83      82%        accepted: spread 3 is within 12 for a mean of 82%
@@ -39,14 +38,9 @@ END
 
 # A session that can't be opened is an error.
 echo 'not JSON' > robot/setup.json
-code=0
-"$PROGRAM" run --robot robot --until-done 2> err || code=$?
-test "$code" = 1
-grep "couldn't open a session" err > /dev/null
+is_refused 1 "couldn't open a session" run --robot robot --until-done
 
 # So is a crash while it's being opened.
 echo '{"crash_at_call": [1]}' > robot/setup.json
-code=0
-"$PROGRAM" run --robot robot --until-done 2> err || code=$?
-test "$code" = 1
-grep "couldn't open a session to the chambers: .*the robot's library crashed" err > /dev/null
+is_refused 1 "couldn't open a session to the chambers: .*the robot's library crashed" \
+  run --robot robot --until-done

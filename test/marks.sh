@@ -1,6 +1,6 @@
 #!/bin/sh
-# Runs the built program, $PROGRAM, on records from before there were marks.
-set -eu
+# Runs the built program on records from before there were marks.
+. "$(dirname "$0")/helpers.sh"
 
 # Chamber A has overheated, and two of the three final counts will be lower than the early ones.
 mkdir lab robot
@@ -42,7 +42,7 @@ cat > robot/state.json <<'END'
 }}
 END
 
-timeout 60 "$PROGRAM" run --robot robot --every 1ms --until-done > out 2> err
+germinate run --robot robot --every 1ms --until-done > out 2> err
 diff - out <<'END'
 2027-03-08 09:00 UTC  counted oat/1: 70 90 80 80, retest booked: spread 20 exceeds 16 for a mean of 80%
 2027-03-08 09:00 UTC  counted rye/1: 0 0, accepted: spread 0 is within 4 for a mean of 0%
@@ -56,8 +56,7 @@ germinate: the chamber of oat/1 is at 45 °C, and not 20 °C
 germinate: the chamber of pea/1 is at 45 °C, and not 20 °C
 END
 
-"$PROGRAM" report > report
-diff - report <<'END'
+prints report <<'END'
 LOT  TEST  SHELF  SEEDLINGS    VIABILITY  STATUS
 oat  1            70 90 80 80             retest booked: spread 20 exceeds 16 for a mean of 80% (chamber was at 45 °C)
 oat  2            89 93 92 92  92%        accepted: spread 4 is within 11 for a mean of 92%
@@ -98,8 +97,7 @@ cat > lab/book.json <<'END'
 }}
 END
 
-"$PROGRAM" report > report
-diff - report <<'END'
+prints report <<'END'
 LOT    TEST  SHELF  SEEDLINGS  VIABILITY  STATUS
 late   1            90 92      91%        accepted: spread 2 is within 9 for a mean of 91% (counted late, on day 9) (count fell from 92 70)
 first  1            90 92      91%        accepted: spread 2 is within 9 for a mean of 91% (count fell from 91 60)

@@ -1,6 +1,6 @@
 #!/bin/sh
-# Runs the built program, $PROGRAM, on lots with minimums, beside one from before there were any.
-set -eu
+# Runs the built program on lots with minimums, beside one from before there were any.
+. "$(dirname "$0")/helpers.sh"
 
 mkdir lab robot
 cat > lab/book.json <<'END'
@@ -19,21 +19,9 @@ cat > robot/setup.json <<'END'
 }
 END
 
-# Expects the command to succeed, with no warning, and to print what's on standard input.
-prints() {
-  timeout 60 "$PROGRAM" "$@" < /dev/null > out 2> err
-  diff - out
-  diff /dev/null err
-}
-
 prints add oat rye pea -t 20 -d 2 -d 4 --minimum 85 < /dev/null
 prints add flax hemp -t 25 -d 3 -r 2 -m 90 < /dev/null
-
-code=0
-"$PROGRAM" add corn -t 20 -d 7 --minimum 101 > out 2> err || code=$?
-test "$code" = 2
-test ! -s out
-grep minimum err > /dev/null
+is_refused 2 minimum add corn -t 20 -d 7 --minimum 101
 
 prints run --robot robot --every 1ms --until-done <<'END'
 2027-03-01 09:00 UTC  placed bean/1 on A1

@@ -1,6 +1,6 @@
 #!/bin/sh
-# Runs the built program, $PROGRAM, with trays that were put back on other shelves by hand.
-set -eu
+# Runs the built program with trays that were put back on other shelves by hand.
+. "$(dirname "$0")/helpers.sh"
 
 growing='{"stet_version": 2, "latest": {
   "method": {"temperature": 20, "replicates": 4, "count_days": [7], "minimum": 85},
@@ -30,16 +30,15 @@ cat > robot/state.json <<'END'
 END
 
 status='accepted: spread 2 is within 11 for a mean of 91%, fit for sale: meets the minimum of 85%'
-timeout 60 "$PROGRAM" run --robot robot --every 1ms --until-done > out 2> err
+germinate run --robot robot --every 1ms --until-done > out 2> err
 diff - out <<END
 2027-03-08 09:00 UTC  counted oat/1: 90 91 92 90, $status
 2027-03-08 09:00 UTC  counted rye/1: 90 91 92 90, $status
 END
+test "$(cat err)" = 'germinate: the chamber of oat/1 is at 45 °C, and not 20 °C'
 
-"$PROGRAM" report > report
-diff - report <<END
+prints report <<END
 LOT  TEST  SHELF  SEEDLINGS    VIABILITY  STATUS
 oat  1            90 91 92 90  91%        $status (chamber was at 45 °C)
 rye  1            90 91 92 90  91%        $status
 END
-test "$(cat err)" = 'germinate: the chamber of oat/1 is at 45 °C, and not 20 °C'

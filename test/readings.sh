@@ -1,6 +1,6 @@
 #!/bin/sh
-# Runs the built program, $PROGRAM, with chambers whose readings aren't whole numbers.
-set -eu
+# Runs the built program with chambers whose readings aren't whole numbers.
+. "$(dirname "$0")/helpers.sh"
 
 counts='[90, 91, 92, 90]'
 accepted='accepted: spread 2 is within 11 for a mean of 91%'
@@ -49,8 +49,7 @@ diff - out <<END
 END
 test "$(cat err)" = 'germinate: the chamber of oat/1 is at 46 °C, and not 20 °C'
 
-"$PROGRAM" report > report
-diff - report <<END
+prints report <<END
 LOT  TEST  SHELF  SEEDLINGS    VIABILITY  STATUS
 oat  1            90 91 92 90  91%        $accepted, $fit (chamber was at 46 °C)
 rye  1            90 91 92 90  91%        $accepted
@@ -70,7 +69,7 @@ cat > robot/setup.json <<END
 }
 END
 
-"$PROGRAM" add oat -t 20 -d 2
+germinate add oat -t 20 -d 2
 timeout 30 "$PROGRAM" run --robot robot --every 1ms --until-done > out 2> err
 diff - out <<END
 2027-03-01 09:00 UTC  placed oat/1 on B1

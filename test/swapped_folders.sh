@@ -1,6 +1,6 @@
 #!/bin/sh
-# Runs the built program, $PROGRAM, while something else takes the place of one of its folders.
-set -eu
+# Runs the built program while something else takes the place of one of its folders.
+. "$(dirname "$0")/helpers.sh"
 
 # Starts the lab in $1 on the robot in $2, and waits until rye/1 is in a chamber.
 start() {
@@ -18,7 +18,7 @@ set_up() {
   clock='"clock": {"start": "2027-03-01T09:00:00Z", "step_hours": 24}'
   echo "{$clock, \"counts\": {\"rye/1\": [90, 91, 92, 90]}, \"crash_after\": [${2-}]}" > r1/setup.json
   echo "{$clock, \"counts\": {\"rye/1\": [40, 41, 42, 40]}}" > r2/setup.json
-  for lab in north south; do "$PROGRAM" --lab "$lab" add rye -t 20 -d 20 -m 85; done
+  for lab in north south; do germinate --lab "$lab" add rye -t 20 -d 20 -m 85; done
   start south r2
   kill "$running"
   wait "$running" 2> /dev/null || true
@@ -35,8 +35,8 @@ stops_for() {
 
 # Expects the lab in $1 to finish on the robot in $2, with the viability in $3.
 gets() {
-  timeout 60 "$PROGRAM" --lab "$1" run --robot "$2" --every 1ms --until-done > /dev/null
-  "$PROGRAM" --lab "$1" report | grep "for a mean of $3, [^(]*$" > /dev/null
+  germinate --lab "$1" run --robot "$2" --every 1ms --until-done > /dev/null
+  germinate --lab "$1" report | grep "for a mean of $3, [^(]*$" > /dev/null
 }
 
 top=$PWD
@@ -53,8 +53,8 @@ gets north r1 91%
 set_up lab_renewed
 start north r1
 mv north old
-"$PROGRAM" --lab north add rye -t 20 -d 7
-"$PROGRAM" --lab north void rye/1 --because slip
+germinate --lab north add rye -t 20 -d 7
+germinate --lab north void rye/1 --because slip
 stops_for lab
 rm -r north
 mv old north

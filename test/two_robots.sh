@@ -1,6 +1,6 @@
 #!/bin/sh
-# Runs the built program, $PROGRAM, for one lab that names several robots.
-set -eu
+# Runs the built program for one lab that names several robots.
+. "$(dirname "$0")/helpers.sh"
 
 make_robot() {
   mkdir "$1"
@@ -14,12 +14,12 @@ END
 }
 
 finish_on() {
-  timeout 60 "$PROGRAM" run --robot "$1" --every 1ms --until-done
+  germinate run --robot "$1" --every 1ms --until-done
 }
 
 # Leaves the lot in $2 growing in the robot in $1.
 start_on() {
-  "$PROGRAM" add "$2" -t 30 -d 7
+  germinate add "$2" -t 30 -d 7
   timeout 120 "$PROGRAM" run --robot "$1" --every 1h > /dev/null &
   running=$!
   timeout 60 sh -c 'until "$PROGRAM" report | grep -q growing; do sleep 0.05; done'
@@ -28,20 +28,17 @@ start_on() {
 }
 
 is_refused_by() {
-  before=$(cksum lab/* "$1"/*)
-  code=0
-  finish_on "$1" > out 2> err || code=$?
-  test "$code" = 1
-  grep 'another robot' err > /dev/null
-  test "$(cksum lab/* "$1"/*)" = "$before"
+  before=$(snapshot)
+  is_refused 1 'another robot' run --robot "$1" --every 1ms --until-done
+  test "$(snapshot)" = "$before"
 }
 
 # Once no shelf is booked, the lab can change robots.
 make_robot r1 20 01
 make_robot r2 30 06
-"$PROGRAM" add oat -t 20 -d 2 -m 85
+germinate add oat -t 20 -d 2 -m 85
 finish_on r1 > out
-"$PROGRAM" add maize -t 30 -d 2
+germinate add maize -t 30 -d 2
 finish_on r2 >> out
 diff - out <<'END'
 2027-03-01 09:00 UTC  placed oat/1 on A1
@@ -70,9 +67,9 @@ finish_on moved | grep 'counted bean/1' > /dev/null
 # and for one that's gone for good.
 start_on moved okra
 rm -r moved
-"$PROGRAM" void okra/1 --because 'robot scrapped'
+germinate void okra/1 --because 'robot scrapped'
 is_refused_by r3
 rm lab/robot.txt
-"$PROGRAM" rebook okra
+germinate rebook okra
 finish_on r3 > out
 grep 'counted okra/2' out > /dev/null

@@ -1,6 +1,6 @@
 #!/bin/sh
-# Runs the built program, $PROGRAM, to void and rebook tests in records from before it could.
-set -eu
+# Runs the built program to void and rebook tests in records from before it could.
+. "$(dirname "$0")/helpers.sh"
 
 # oat/2 overheated, pea's count fell, and rye was entered at 2 °C.
 mkdir lab robot
@@ -38,24 +38,6 @@ cat > robot/state.json <<'END'
 }}
 END
 
-# Expects the command to succeed, with no warning, and to print what's on standard input.
-prints() {
-  timeout 60 "$PROGRAM" "$@" < /dev/null > out 2> err
-  diff - out
-  diff /dev/null err
-}
-
-# Expects a refusal that has the word in $1, of the command in the rest.
-is_refused() {
-  word=$1
-  shift
-  code=0
-  "$PROGRAM" "$@" > out 2> err || code=$?
-  test "$code" = 1
-  test ! -s out
-  grep "$word" err > /dev/null
-}
-
 prints void oat/2 pea/1 rye/1 --because 'set up wrongly' < /dev/null
 prints report <<'END'
 LOT   TEST  SHELF  SEEDLINGS    VIABILITY  STATUS
@@ -80,9 +62,9 @@ prints run --robot robot --every 1ms --until-done <<'END'
 2027-03-27 09:00 UTC  counted oat/4: 90 91, accepted: spread 1 is within 9 for a mean of 91%
 END
 
-is_refused stands void oat/4 --because 'the grower hoped for more'
-is_refused latest void oat/3 --because 'tray dropped'
-is_refused bean rebook pea bean
+is_refused 1 stands void oat/4 --because 'the grower hoped for more'
+is_refused 1 latest void oat/3 --because 'tray dropped'
+is_refused 1 bean rebook pea bean
 prints report <<'END'
 LOT   TEST  SHELF  SEEDLINGS    VIABILITY  STATUS
 oat   1            70 90 80 80             retest booked: spread 20 exceeds 16 for a mean of 80%
