@@ -31,3 +31,31 @@ snapshot() {
   find . ! -path ./out ! -path ./err | sort
   find . ! -path ./out ! -path ./err -type f -exec cksum {} + | sort
 }
+
+# Starts a run in the background, with all that it prints in run.log. There's one at a time.
+start_run() {
+  : > run.log
+  timeout 120 "$PROGRAM" "$@" >> run.log 2>&1 &
+  running=$!
+  trap 'kill "$running"' EXIT
+}
+
+# Waits until that run has printed a line that matches $1.
+wait_for_line() {
+  timeout 60 sh -c 'until grep -q -e "$1" run.log; do sleep 0.02; done' sh "$1" && return
+  echo "the run never said '$1':"
+  cat run.log
+  exit 1
+}
+
+# Waits until it has ended, and sets `code`.
+wait_for_exit() {
+  code=0
+  wait "$running" 2> /dev/null || code=$?
+  trap - EXIT
+}
+
+stop_run() {
+  kill "$running"
+  wait_for_exit
+}

@@ -2,11 +2,11 @@
 # Runs the built program while something else takes the place of one of its folders.
 . "$(dirname "$0")/helpers.sh"
 
-# Starts the lab in $1 on the robot in $2, and waits until rye/1 is in a chamber.
+# Starts the lab in $1 on the robot in $2, and waits until rye/1 is in a chamber. If the library
+# crashes after that move, the run says that it couldn't place the tray.
 start() {
-  timeout 90 "$PROGRAM" --lab "$1" run --robot "$2" --every 1s --until-done > out 2> err &
-  running=$!
-  timeout 60 sh -c 'until grep -qs "place.* rye/1" out err; do sleep 0.02; done'
+  start_run --lab "$1" run --robot "$2" --every 1s --until-done
+  wait_for_line 'place.* rye/1'
 }
 
 # In the new folder $1, north has rye/1 waiting for r1, and south has its own growing in r2. $2 has
@@ -20,17 +20,14 @@ set_up() {
   echo "{$clock, \"counts\": {\"rye/1\": [40, 41, 42, 40]}}" > r2/setup.json
   for lab in north south; do germinate --lab "$lab" add rye -t 20 -d 20 -m 85; done
   start south r2
-  kill "$running"
-  wait "$running" 2> /dev/null || true
-  rm out err
+  stop_run
 }
 
 # Expects the run to stop, and to blame the folder of the lab or the robot, as $1 says.
 stops_for() {
-  code=0
-  wait "$running" || code=$?
-  test "$code" = 1 || { echo "in $PWD, the run exited with $code:"; cat out; exit 1; }
-  grep '^germinate:' err | tail -n 1 | grep "^germinate: the $1's folder" > /dev/null
+  wait_for_exit
+  test "$code" = 1 || { echo "in $PWD, the run exited with $code:"; cat run.log; exit 1; }
+  grep '^germinate:' run.log | tail -n 1 | grep "^germinate: the $1's folder" > /dev/null
 }
 
 # Expects the lab in $1 to finish on the robot in $2, with the viability in $3.

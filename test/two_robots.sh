@@ -20,11 +20,10 @@ finish_on() {
 # Leaves the lot in $2 growing in the robot in $1.
 start_on() {
   germinate add "$2" -t 30 -d 7
-  timeout 120 "$PROGRAM" run --robot "$1" --every 1h > /dev/null &
-  running=$!
-  timeout 60 sh -c 'until "$PROGRAM" report | grep -q growing; do sleep 0.05; done'
-  kill "$running"
-  wait "$running" 2> /dev/null || true
+  start_run run --robot "$1" --every 1h
+  wait_for_line "placed $2/1"
+  stop_run
+  germinate report | grep growing > /dev/null
 }
 
 is_refused_by() {
