@@ -27,8 +27,8 @@ claim never uses Book.record_count except [rounds.count_due_trays]
 claim never uses Book.record_temperatures except [rounds.list_shelves, rounds.place_waiting_trays]
 
 claim never uses Book.record_removal except [rounds.remove_ended_trays]
-claim never uses Book.free_lost_shelves except [rounds.place_waiting_trays]
-claim never uses Book.assign_shelves except [rounds.place_waiting_trays]
+claim never uses Book.free_lost_shelves except [rounds.assign_shelves]
+claim never uses Book.assign_shelves except [rounds.assign_shelves]
 claim never uses Book.void except [void_tests]
 claim never uses Book.rebook except [rebook_lots]
 

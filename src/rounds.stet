@@ -22,6 +22,9 @@ fn Warnings.add(edit self, message: Str) {
   @this_round.add(message)
 }
 
+// What's in the chambers: the shelves that the robot lists, and the label of each tray that it has.
+data Survey { shelves: List<Shelf>, held: List<Text> }
+
 // Only one of these may run on a lab at a time. Other commands only book tests and void them, so
 // what a round has read about a tray stays true until that round changes it, unless it's voided.
 pub fn run(lab: Pinned, link: Link, pause: Duration, until_done: Bool) {
@@ -31,13 +34,77 @@ pub fn run(lab: Pinned, link: Link, pause: Duration, until_done: Bool) {
 
   var warnings = Warnings {}
   loop {
-    count_due_trays(lab, link, edit warnings)
-    remove_ended_trays(lab, link, edit warnings)
-    held = place_waiting_trays(lab, link, edit warnings)
+    is_last = run_round(lab, link, until_done, edit warnings)
+    if is_last or tasks.sleep(pause) is not :woke { return }
     warnings = Warnings { last_round: warnings.this_round }
-    if until_done and is_done(load(lab), held) { return }
-    if tasks.sleep(pause) is not :woke { return }
   }
+}
+
+// Returns whether the run should end. Each step claims what it does with the book that it's given,
+// and the claims here are about what passes from one step to the next.
+fn run_round(lab: Pinned, link: Link, until_done: Bool, edit warnings: Warnings) -> Bool {
+  // No tray is counted until the chambers have been checked.
+  claim before chambers.count { list_shelves returned _ }
+
+  // Every step goes by the saved book.
+  claim before list_shelves(book: given) { was_last_loaded(given) }
+  claim before count_due_trays(book: given) { was_last_loaded(given) }
+  claim before remove_stray_void_trays(book: given) { was_last_assigned(given) }
+  claim before place_waiting_trays(book: given) { was_last_assigned(given) }
+
+  // Shelves are given and taken away by what the robot has just said.
+  claim before Book.assign_shelves(_, given) {
+    last chambers.shelves returned list and given == list.shelves
+  }
+
+  claim before Book.free_lost_shelves(_, given, labels) {
+    last chambers.shelves returned list
+      and last chambers.held_trays returned held
+      and given == list.shelves
+      and labels == held
+  }
+
+  // Tests are marked by that list too.
+  claim before Book.record_temperatures(_, given) {
+    last chambers.shelves returned list and given == list.shelves
+  }
+
+  // No tray is sent to a shelf on which that list had another, whoever it belongs to.
+  claim before chambers.place(_, tray, name, _) {
+    last chambers.shelves returned list and every shelf in list.shelves {
+      shelf.name != name or shelf.tray is none or shelf.tray == tray.label()
+    }
+  }
+
+  // That list had the shelf, unless the robot already has the tray and is only being asked again.
+  claim before chambers.place(_, tray, name, _) {
+    last chambers.shelves returned list
+      and last chambers.held_trays returned held
+      and (held.has(tray.label()) or any shelf in list.shelves { shelf.name == name })
+  }
+
+  loaded = load(lab)
+  check_temperatures(lab, link, loaded, edit warnings)
+  count_due_trays(lab, link, loaded, edit warnings)
+  remove_ended_trays(lab, link, edit warnings)
+
+  survey = survey_chambers(lab, link, edit warnings)
+  if survey is some(seen) {
+    assigned = assign_shelves(lab, seen.shelves, seen.held)
+    remove_stray_void_trays(link, assigned, seen.held, edit warnings)
+    warn_of_missing_chambers(assigned, seen.shelves, edit warnings)
+    place_waiting_trays(lab, link, assigned, seen.shelves, edit warnings)
+  }
+
+  until_done and is_done(load(lab), survey)
+}
+
+spec fn was_last_loaded(given: Book) -> Bool {
+  last book_file.load returned book and identical(given, book)
+}
+
+spec fn was_last_assigned(given: Book) -> Bool {
+  last assign_shelves returned book and identical(given, book)
 }
 
 fn load(lab: Pinned) -> Book {
@@ -59,16 +126,12 @@ fn change(lab: Pinned, apply: readonly fn(edit Book)) -> Book {
   }))
 }
 
-// A void tray may have no shelf kept for it, and then only the robot can say that it's out.
-fn is_done(book: Book, held: List<Text>?) -> Bool {
-  book.is_done() and match held {
-    some(labels) => book.void_trays(labels).is_empty()
-    none => not book.has_void_test()
-  }
+fn check_temperatures(lab: Pinned, link: Link, book: Book, edit warnings: Warnings) {
+  _ = list_shelves(lab, link, book, edit warnings)
 }
 
 // Every list is checked for temperatures, whatever it's wanted for.
-fn list_shelves(lab: Pinned, book: Book, link: Link, edit warnings: Warnings) -> List<Shelf>? {
+fn list_shelves(lab: Pinned, link: Link, book: Book, edit warnings: Warnings) -> List<Shelf>? {
   claim before Book.record_temperatures(_, given) {
     last chambers.shelves returned list and given == list.shelves
   }
@@ -89,11 +152,11 @@ fn list_shelves(lab: Pinned, book: Book, link: Link, edit warnings: Warnings) ->
     warnings.add("shelf {name} has no usable temperature, so it counts as unlisted")
   }
 
-  check_temperatures(lab, book, list.shelves, edit warnings)
+  mark_wrong_temperatures(lab, book, list.shelves, edit warnings)
   list.shelves
 }
 
-fn check_temperatures(lab: Pinned, book: Book, seen: [Shelf], edit warnings: Warnings) {
+fn mark_wrong_temperatures(lab: Pinned, book: Book, seen: [Shelf], edit warnings: Warnings) {
   // The marks are saved, unless the book already had them or the run stops.
   claim if succeeds {
     book.has_marks_for(seen) or any book_file.change returned saved { saved.has_marks_for(seen) }
@@ -111,20 +174,13 @@ fn check_temperatures(lab: Pinned, book: Book, seen: [Shelf], edit warnings: War
   }
 }
 
-fn count_due_trays(lab: Pinned, link: Link, edit warnings: Warnings) {
-  // A tray is counted by its own test's method, and that count is recorded for it and no other.
-  claim before chambers.count(_, tray, method) {
-    last book_file.load returned book and book.test(tray)?.method == method
-  }
+fn count_due_trays(lab: Pinned, link: Link, book: Book, edit warnings: Warnings) {
+  claim never uses book_file.load  // So `book` stays the last that was loaded.
 
+  // A tray is counted by its own test's method, and that count is recorded for it and no other.
+  claim before chambers.count(_, tray, method) { book.test(tray)?.method == method }
   claim before Book.record_count(_, tray, count) {
     last chambers.count(_, counted, _) returned taken and counted == tray and taken == count
-  }
-
-  // No tray is counted until the chambers have been checked, against the saved book.
-  claim before chambers.count { list_shelves returned _ }
-  claim before list_shelves(_, given, _, _) {
-    last book_file.load returned book and identical(given, book)
   }
 
   // Each count that's taken gets saved, unless its test is void by then or the run stops.
@@ -143,8 +199,6 @@ fn count_due_trays(lab: Pinned, link: Link, edit warnings: Warnings) {
       and saved.test(tray) == test
   }
 
-  book = load(lab)
-  _ = list_shelves(lab, book, link, edit warnings)
   now = chambers.now(link) catch Trouble(e) {
     return warnings.add("couldn't read the robot's clock: {e.reason}")
   }
@@ -198,9 +252,30 @@ fn remove_ended_trays(lab: Pinned, link: Link, edit warnings: Warnings) {
   }
 }
 
+fn survey_chambers(lab: Pinned, link: Link, edit warnings: Warnings) -> Survey? {
+  shelves = try list_shelves(lab, link, load(lab), edit warnings)
+  held = chambers.held_trays(link) catch Trouble(e) {
+    warnings.add("couldn't list the trays: {e.reason}")
+    return none
+  }
+
+  Survey { shelves, held }
+}
+
+fn assign_shelves(lab: Pinned, seen: [Shelf], held: [Text]) -> Book {
+  // The shelves that it returns are the ones on the disk.
+  claim if succeeds {
+    last book_file.change returned saved and identical(saved, result)
+  }
+
+  claim if succeeds { result.has_room_for_waiting_trays(seen, held) }
+
+  change(lab, (edit book) => book.update_shelves(seen, held))
+}
+
 // A tray that's moved by hand before its placing is recorded can lose its shelf, and stay in a
 // chamber.
-fn remove_stray_void_trays(book: Book, held: [Text], link: Link, edit warnings: Warnings) {
+fn remove_stray_void_trays(link: Link, book: Book, held: [Text], edit warnings: Warnings) {
   claim before chambers.remove(_, tray) { book.is_void(tray) }
 
   for tray in book.void_trays(held) {
@@ -211,67 +286,38 @@ fn remove_stray_void_trays(book: Book, held: [Text], link: Link, edit warnings: 
   }
 }
 
-// Returns the labels of the trays that the robot had beforehand, if it listed them.
-fn place_waiting_trays(lab: Pinned, link: Link, edit warnings: Warnings) -> List<Text>? {
-  // A tray only goes to the shelf that's been saved for it.
-  claim before chambers.place(_, tray, shelf, _) {
-    last assign_shelves returned book and book.shelves.get(shelf) == tray
+fn warn_of_missing_chambers(book: Book, seen: [Shelf], edit warnings: Warnings) {
+  temperatures = Set.of(seen.map(shelf => shelf.temperature))
+  for name, lot in book.lots {
+    wanted = lot.latest.method.temperature
+    if lot.latest.is_waiting() and not temperatures.has(wanted) {
+      warnings.add("{name} has to wait, since no chamber is at {wanted} °C")
+    }
   }
+}
+
+fn place_waiting_trays(
+  lab: Pinned,
+  link: Link,
+  book: Book,
+  seen: [Shelf],
+  edit warnings: Warnings,
+) {
+  claim never uses assign_shelves  // So `book` stays the one in which shelves were last given out.
+
+  // A tray only goes to the shelf that's been saved for it.
+  claim before chambers.place(_, tray, shelf, _) { book.shelves.get(shelf) == tray }
 
   // No test is run twice, and a retest isn't placed until its original's final count is saved.
   claim before chambers.place(_, tray, _, _) {
-    last assign_shelves returned book and book.is_called_for(tray) and not book.was_placed(tray)
+    book.is_called_for(tray) and not book.was_placed(tray)
   }
 
   // No seeds are sown for a test that was void when the round gave out the shelves.
-  claim before chambers.place(_, tray, _, _) {
-    last assign_shelves returned book and not book.is_void(tray)
-  }
-
-  // The robot's latest list didn't have another tray on that shelf, whoever it belongs to.
-  claim before chambers.place(_, tray, name, _) {
-    last chambers.shelves returned list and every shelf in list.shelves {
-      shelf.name != name or shelf.tray is none or shelf.tray == tray.label()
-    }
-  }
-
-  // That list had the shelf, unless the robot already has the tray and is only being asked again.
-  claim before chambers.place(_, tray, name, _) {
-    last chambers.shelves returned list
-      and last chambers.held_trays returned held
-      and (held.has(tray.label()) or any shelf in list.shelves { shelf.name == name })
-  }
+  claim before chambers.place(_, tray, _, _) { not book.is_void(tray) }
 
   // A tray is sown by its own test's method.
-  claim before chambers.place(_, tray, _, method) {
-    last assign_shelves returned book and book.test(tray)?.method == method
-  }
-
-  // Shelves are given and taken away by what the robot has just said.
-  claim before Book.assign_shelves(_, given) {
-    last chambers.shelves returned list and given == list.shelves
-  }
-
-  claim before Book.free_lost_shelves(_, given, labels) {
-    last chambers.shelves returned list
-      and last chambers.held_trays returned held
-      and given == list.shelves
-      and labels == held
-  }
-
-  // A stray tray is only removed if the saved book has it as void.
-  claim before remove_stray_void_trays(given, _, _, _) {
-    last assign_shelves returned book and identical(given, book)
-  }
-
-  // Tests are marked by that list too.
-  claim before Book.record_temperatures(_, given) {
-    last chambers.shelves returned list and given == list.shelves
-  }
-
-  claim before list_shelves(_, given, _, _) {
-    last book_file.load returned book and identical(given, book)
-  }
+  claim before chambers.place(_, tray, _, method) { book.test(tray)?.method == method }
 
   // A tray's days are counted from when the robot says that it was placed.
   claim before Book.record_placing(_, tray, placed_at) {
@@ -286,19 +332,8 @@ fn place_waiting_trays(lab: Pinned, link: Link, edit warnings: Warnings) -> List
     }
   }
 
-  seen = try list_shelves(lab, load(lab), link, edit warnings)
-  held = chambers.held_trays(link) catch Trouble(e) {
-    warnings.add("couldn't list the trays: {e.reason}")
-    return none
-  }
-
-  book = assign_shelves(lab, seen, held)
-  remove_stray_void_trays(book, held, link, edit warnings)
-  warn_of_missing_chambers(book, seen, edit warnings)
   var voided = List<Tray>()  // Placings are slow, so a test may be voided before its turn comes.
   for shelf, tray in book.shelves {
-    invariant last assign_shelves returned saved and identical(saved, book)
-
     if not book.is_waiting(tray) or voided.has(tray) { continue }
     placed_at = chambers.place(link, tray, shelf, book.method_of(tray)) catch Trouble(e) {
       warnings.add("couldn't place {tray.label()} on {shelf}: {e.reason}")
@@ -311,21 +346,8 @@ fn place_waiting_trays(lab: Pinned, link: Link, edit warnings: Warnings) -> List
     announce(placed_at, "placed {tray.label()} on {shelf}")
 
     // If an earlier placing gave no answer, the tray was already growing when its shelf was listed.
-    check_temperatures(lab, saved, seen, edit warnings)
+    mark_wrong_temperatures(lab, saved, seen, edit warnings)
   }
-
-  held
-}
-
-fn assign_shelves(lab: Pinned, seen: [Shelf], held: [Text]) -> Book {
-  // The shelves that it returns are the ones on the disk.
-  claim if succeeds {
-    last book_file.change returned saved and identical(saved, result)
-  }
-
-  claim if succeeds { result.has_room_for_waiting_trays(seen, held) }
-
-  change(lab, (edit book) => book.update_shelves(seen, held))
 }
 
 // A tray that was voided meanwhile still has its shelf, so the next round removes it.
@@ -340,13 +362,11 @@ fn record_placing(lab: Pinned, tray: Tray, placed_at: Moment) -> Book {
   })
 }
 
-fn warn_of_missing_chambers(book: Book, seen: [Shelf], edit warnings: Warnings) {
-  temperatures = Set.of(seen.map(shelf => shelf.temperature))
-  for name, lot in book.lots {
-    wanted = lot.latest.method.temperature
-    if lot.latest.is_waiting() and not temperatures.has(wanted) {
-      warnings.add("{name} has to wait, since no chamber is at {wanted} °C")
-    }
+// A void tray may have no shelf kept for it, and then only the robot can say that it's out.
+fn is_done(book: Book, survey: Survey?) -> Bool {
+  book.is_done() and match survey {
+    some(seen) => book.void_trays(seen.held).is_empty()
+    none => not book.has_void_test()
   }
 }
 
