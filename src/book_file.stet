@@ -3,9 +3,10 @@ import error
 import io
 import json
 import ./book { Book }
+import ./disk { read_if_present }
 
 pub fn load(lab: Path) -> Book {
-  saved = io.read("{lab}/book.json") catch io.Error { reason: :missing, .. } { return Book.new() }
+  saved = read_if_present("{lab}/book.json") else return Book.new()
   decode(saved)
 }
 

@@ -3,6 +3,7 @@
 import error
 import io
 import uuid
+import ./disk { read_if_present, save_if_missing }
 
 // Their ids have different names, since a lab and a robot may share a folder.
 pub table Role | id_file: Str {
@@ -16,9 +17,8 @@ pub type Pinned { role: Role, folder: Path, stat: io.Stat, pub readonly identity
 
 // Returns none if the folder has no id, or goes while it's being looked at.
 pub fn of(role: Role, folder: Path) -> List<u8>? {
-  from_id(folder, io.read("{folder}/{role.id_file}")) catch io.Error { reason: :missing, .. } {
-    return none
-  }
+  id = try read_if_present("{folder}/{role.id_file}")
+  from_id(folder, id) catch io.Error { reason: :missing, .. } { return none }
 }
 
 // Gives the folder an id if it has none.
@@ -56,9 +56,3 @@ fn gone(role: Role, folder: Path) -> error.Error {
 }
 
 fn from_id(folder: Path, id: [u8]) -> List<u8> { concat([io.real_path(folder), "\n", id]) }
-
-// Returns what the file has, once that's on the disk.
-pub fn save_if_missing(path: Path, contents: [u8]) -> List<u8> {
-  io.update(path, had => had else contents)
-  io.read(path)
-}

@@ -7,6 +7,7 @@ import unicode
 import ./book { Book, LotExists, LotName, NotWithdrawn, Tray, VoidRefusal }
 import ./book_file
 import ./chambers { Link, Trouble }
+import ./disk { require_folder }
 import ./identity { Pinned }
 import ./lot { CountDays, Day, Method, Minimum }
 import ./owner
@@ -152,11 +153,6 @@ fn digits_after_day(words: [Text]) -> Text? {
   }
 
   none
-}
-
-// A mistyped name mustn't pass for a lab with no lots, or a robot with no trays.
-fn require_folder(folder: Path) {
-  if io.stat(folder)?.kind != :folder { fail error.other("there's no folder named {folder}") }
 }
 
 // Adds all of the lots, or none.

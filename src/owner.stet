@@ -3,7 +3,8 @@
 import error
 import io
 import ./book_file
-import ./identity { Pinned, save_if_missing }
+import ./disk { read_if_present, save_if_missing }
+import ./identity { Pinned }
 
 // A lab, and the robot that it has taken.
 pub type Pair { pub readonly lab: Pinned, robot: Pinned }
@@ -53,8 +54,4 @@ pub fn refuse_another_robot(lab: Path, robot: Path) {
       "this lab has shelves booked in another robot, which is named in its robot.txt"
     )
   }
-}
-
-fn read_if_present(path: Path) -> List<u8>? {
-  io.read(path) catch io.Error { reason: :missing, .. } { return none }
 }
