@@ -4,7 +4,7 @@ import runtime
 import tasks
 import ./book { Tray }
 import ./lot { Count, Method }
-import ./owner { Pair }
+import ./pairing { Pairing }
 import ./readings { ShelfList }
 import ./robot { Robot, Session }
 import ./viability { Percent, seeds_per_replicate }
@@ -12,51 +12,47 @@ import ./viability { Percent, seeds_per_replicate }
 // The robot may have done what was asked even so.
 pub data Trouble { reason: Text }
 
-// The library knows its robot only by the folder's name, and looks that up again after a crash. So
-// a session is kept with the robot that it's meant for.
-pub data Link { session: Session, pair: Pair }
-
-pub fn connect(link: Link) {
-  match contained(link, session => session.connect()) {
+pub fn connect(pairing: Pairing) {
+  match contained(pairing, session => session.connect()) {
     :ok => {}
     :failed(e) => fail refused(e)
     :timed_out | :canceled | :malformed => fail no_answer()
   }
 }
 
-pub fn now(link: Link) -> Moment {
-  match contained(link, session => session.now()) {
+pub fn now(pairing: Pairing) -> Moment {
+  match contained(pairing, session => session.now()) {
     :ok(moment) => moment
     :failed(e) => fail refused(e)
     :timed_out | :canceled | :malformed => fail no_answer()
   }
 }
 
-pub fn shelves(link: Link) -> ShelfList {
+pub fn shelves(pairing: Pairing) -> ShelfList {
   claim if succeeds {
     any Robot.shelves(_) returned :ok(listings) { readings.of(listings) == result }
   }
 
-  match contained(link, session => session.shelves()) {
+  match contained(pairing, session => session.shelves()) {
     :ok(listings) => readings.of(listings)
     :failed(e) => fail refused(e)
     :timed_out | :canceled | :malformed => fail no_answer()
   }
 }
 
-pub fn held_trays(link: Link) -> List<Text> {
+pub fn held_trays(pairing: Pairing) -> List<Text> {
   claim if succeeds {
     any Robot.held_trays(_) returned :ok(held) { held == result }
   }
 
-  match contained(link, session => session.held_trays()) {
+  match contained(pairing, session => session.held_trays()) {
     :ok(held) => held
     :failed(e) => fail refused(e)
     :timed_out | :canceled | :malformed => fail no_answer()
   }
 }
 
-pub fn place(link: Link, tray: Tray, shelf: Str, method: Method) -> Moment {
+pub fn place(pairing: Pairing, tray: Tray, shelf: Str, method: Method) -> Moment {
   claim before Robot.place(_, label, to, replicates, seeds) {
     label == tray.label() and to == shelf and replicates == method.replicates and seeds == 100
   }
@@ -66,7 +62,7 @@ pub fn place(link: Link, tray: Tray, shelf: Str, method: Method) -> Moment {
   }
 
   match contained(
-    link,
+    pairing,
     session => session.place(tray.label(), shelf, method.replicates, seeds_per_replicate),
   ) {
     :ok(placed_at) => placed_at
@@ -75,7 +71,7 @@ pub fn place(link: Link, tray: Tray, shelf: Str, method: Method) -> Moment {
   }
 }
 
-pub fn count(link: Link, tray: Tray, method: Method) -> Count {
+pub fn count(pairing: Pairing, tray: Tray, method: Method) -> Count {
   claim before Robot.count(_, label, replicates, seeds) {
     label == tray.label() and replicates == method.replicates and seeds == 100
   }
@@ -88,7 +84,7 @@ pub fn count(link: Link, tray: Tray, method: Method) -> Count {
   }
 
   match contained(
-    link,
+    pairing,
     session => session.count(tray.label(), method.replicates, seeds_per_replicate),
   ) {
     :ok(photograph) => Count {
@@ -100,11 +96,11 @@ pub fn count(link: Link, tray: Tray, method: Method) -> Count {
   }
 }
 
-pub fn remove(link: Link, tray: Tray) {
+pub fn remove(pairing: Pairing, tray: Tray) {
   claim before Robot.remove(_, label) { label == tray.label() }
   claim if succeeds { Robot.remove returned :ok }
 
-  match contained(link, session => session.remove(tray.label())) {
+  match contained(pairing, session => session.remove(tray.label())) {
     :ok => {}
     :failed(e) => fail refused(e)
     :timed_out | :canceled | :malformed => fail no_answer()
@@ -112,9 +108,9 @@ pub fn remove(link: Link, tray: Tray) {
 }
 
 // A call panics if the library crashes, or if its answer breaks a guarded claim. That ends only the
-// call, and main has arranged for the next one to reopen the session.
-fn contained<R: Copy + Owned>(link: Link, call: concurrent fn(Session) -> R) -> R {
-  link.pair.call_robot(() => tasks.isolated(() => call(link.session)) catch _ {
+// call, and `Pairing.open` has arranged for the next one to reopen the session.
+fn contained<R: Copy + Owned>(pairing: Pairing, call: concurrent fn(Session) -> R) -> R {
+  pairing.call_robot(() => tasks.isolated(() => call(pairing.session)) catch _ {
     fail Trouble {
       reason: if runtime.last_stop()?.kind == "Ensures" {
         "the robot's counts don't fit the seeds that were sown"

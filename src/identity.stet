@@ -13,7 +13,7 @@ pub table Role | id_file: Str {
 
 // The lab or the robot that a run began with. Its path may come to lead anywhere, so only `visit`
 // gives that out.
-pub type Pinned { role: Role, folder: Path, stat: io.Stat, pub readonly identity: List<u8> }
+pub type PinnedFolder { role: Role, folder: Path, stat: io.Stat, pub readonly identity: List<u8> }
 
 // Returns none if the folder has no id, or goes while it's being looked at.
 pub fn of(role: Role, folder: Path) -> List<u8>? {
@@ -22,15 +22,15 @@ pub fn of(role: Role, folder: Path) -> List<u8>? {
 }
 
 // Gives the folder an id if it has none.
-pub fn pin(role: Role, folder: Path) -> Pinned {
+pub fn pin(role: Role, folder: Path) -> PinnedFolder {
   stat = io.stat(folder) else fail gone(role, folder)
   id = save_if_missing("{folder}/{role.id_file}", "{uuid.v4(Random.bytes(16))}\n")
-  Pinned { role, folder, stat, identity: from_id(folder, id) }
+  PinnedFolder { role, folder, stat, identity: from_id(folder, id) }
 }
 
 // Takes a step only if the folder is still the same. It's checked again afterwards, since what a
 // step returns or fails with may have come from a newcomer.
-pub fn Pinned.visit<R: Owned, E>(self, step: fn(Path) -> R fails E) -> R {
+pub fn PinnedFolder.visit<R: Owned, E>(self, step: fn(Path) -> R fails E) -> R {
   @check()
   outcome = step(@folder) catch e {
     @check()
@@ -42,7 +42,7 @@ pub fn Pinned.visit<R: Owned, E>(self, step: fn(Path) -> R fails E) -> R {
 }
 
 // Even a copy in the same place won't do, since the run's locks stay with the original.
-pub fn Pinned.check(self) {
+pub fn PinnedFolder.check(self) {
   stat = io.stat(@folder) else fail gone(@role, @folder)
   if not stat.is_same_file(@stat) or of(@role, @folder) != @identity {
     fail error.other(

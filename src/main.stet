@@ -1,18 +1,16 @@
 import cli
 import error
-import grants
 import io
-import reopen
 import unicode
 import ./book { Book, LotExists, LotName, NotWithdrawn, Tray, VoidRefusal }
 import ./book_file
-import ./chambers { Link, Trouble }
+import ./chambers { Trouble }
 import ./disk { require_folder }
-import ./identity { Pinned }
+import ./identity { PinnedFolder }
 import ./lot { CountDays, Day, Method, Minimum }
-import ./owner
+import ./pairing { Pairing }
 import ./report
-import ./robot { Robot, Session }
+import ./robot { Robot }
 import ./rounds
 import ./viability { Replicates }
 
@@ -34,14 +32,13 @@ claim never uses Book.void except [void_tests]
 claim never uses Book.rebook except [rebook_lots]
 
 // No tray is looked at or moved except just after a check of the robot's folder.
-claim before Robot.shelves inside owner.Pair.call_robot { Pinned.check returned _ }
-claim before Robot.place inside owner.Pair.call_robot { Pinned.check returned _ }
-claim before Robot.count inside owner.Pair.call_robot { Pinned.check returned _ }
-claim before Robot.remove inside owner.Pair.call_robot { Pinned.check returned _ }
+claim before Robot.shelves inside Pairing.call_robot { PinnedFolder.check returned _ }
+claim before Robot.place inside Pairing.call_robot { PinnedFolder.check returned _ }
+claim before Robot.count inside Pairing.call_robot { PinnedFolder.check returned _ }
+claim before Robot.remove inside Pairing.call_robot { PinnedFolder.check returned _ }
 
-// run_robot takes its locks and its robot, and lets the robot's library have its folder. rounds.run
-// claims the rest.
-claim never uses files except [files.read, io.make_folders, book_file.change, run_robot]
+// Pairing.open takes a run's locks and its robot, and lets the robot's library have its folder.
+claim never uses files except [files.read, io.make_folders, book_file.change, Pairing.open, Robot]
 
 // Schedules germination tests on the lab's robot, and works out each seed lot's viability.
 data Options {
@@ -205,39 +202,13 @@ fn cant(command: Literal, name: Str, reason: LogLine) -> error.Error {
   error.other("can't {command} {name}: {reason}")
 }
 
-// A run has both its lab and its robot to itself, since it acts on what it last saw of each.
 fn run_robot(lab: Path, options: RunOptions) {
-  // The robot gets no call unless it belongs to this lab, and the lab has no shelf in another.
-  claim before Session.open { owner.take_robot(lab, options.robot.path()) returned _ }
-
-  robot_folder = options.robot.path()
-  require_folder(robot_folder)
-
-  // A granted folder that's missing is created before main starts, so a mistyped one looks empty.
-  if io.list_names(robot_folder).is_empty() {
-    fail error.other("the robot's folder {robot_folder} is missing or empty")
-  }
-
-  // take_robot checks this under the locks. Here it gives the real reason, even if one is held.
-  owner.refuse_another_robot(lab, robot_folder)
-
-  io.make_folders(lab)
-  _lab_lock = io.lock("{lab}/run.lock", 0s) catch io.Error { reason: :busy, .. } {
-    fail error.other("the robot is already being run for this lab")
-  }
-
-  _robot_lock = io.lock(robot_folder, 0s) catch io.Error { reason: :busy, .. } {
-    fail error.other("the robot is already being run for another lab")
-  }
-
-  pair = owner.take_robot(lab, robot_folder)
-  session = reopen.after_crash(() => Session.open(grants.writable(robot_folder)))
-  link = Link { session, pair }
-  chambers.connect(link) catch Trouble(e) {
+  pairing = Pairing.open(lab, options.robot.path())
+  chambers.connect(pairing) catch Trouble(e) {
     fail error.other("couldn't open a session to the chambers: {e.reason}")
   }
 
-  rounds.run(link.pair.lab, link, options.pause, options.until_done)
+  rounds.run(pairing, options.pause, options.until_done)
 }
 
 fn perform(lab: Path, command: Command) {

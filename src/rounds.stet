@@ -8,8 +8,8 @@ import system
 import tasks
 import ./book { Book, Shelf, Sighting, Tray }
 import ./book_file
-import ./chambers { Link, Trouble }
-import ./identity { Pinned }
+import ./chambers { Trouble }
+import ./pairing { Pairing }
 import ./report
 import ./robot { Robot }
 
@@ -27,14 +27,14 @@ data Survey { shelves: List<Shelf>, held: List<Text> }
 
 // Only one of these may run on a lab at a time. Other commands only book tests and void them, so
 // what a round has read about a tray stays true until that round changes it, unless it's voided.
-pub fn run(lab: Pinned, link: Link, pause: Duration, until_done: Bool) {
+pub fn run(pairing: Pairing, pause: Duration, until_done: Bool) {
   claim never uses files except [files.read, book_file.change, Robot]
-  claim never uses book_file.load except [load]
-  claim never uses book_file.change except [change]
+  claim never uses book_file.load except [Pairing.load_book]
+  claim never uses book_file.change except [Pairing.change_book]
 
   var warnings = Warnings {}
   loop {
-    is_last = run_round(lab, link, until_done, edit warnings)
+    is_last = run_round(pairing, until_done, edit warnings)
     if is_last or tasks.sleep(pause) is not :woke { return }
     warnings = Warnings { last_round: warnings.this_round }
   }
@@ -42,7 +42,7 @@ pub fn run(lab: Pinned, link: Link, pause: Duration, until_done: Bool) {
 
 // Returns whether the run should end. Each step claims what it does with the book that it's given,
 // and the claims here are about what passes from one step to the next.
-fn run_round(lab: Pinned, link: Link, until_done: Bool, edit warnings: Warnings) -> Bool {
+fn run_round(pairing: Pairing, until_done: Bool, edit warnings: Warnings) -> Bool {
   // No tray is counted until the chambers have been checked.
   claim before chambers.count { list_shelves returned _ }
 
@@ -83,20 +83,20 @@ fn run_round(lab: Pinned, link: Link, until_done: Bool, edit warnings: Warnings)
       and (held.has(tray.label()) or any shelf in list.shelves { shelf.name == name })
   }
 
-  loaded = load(lab)
-  check_temperatures(lab, link, loaded, edit warnings)
-  count_due_trays(lab, link, loaded, edit warnings)
-  remove_ended_trays(lab, link, edit warnings)
+  loaded = pairing.load_book()
+  check_temperatures(pairing, loaded, edit warnings)
+  count_due_trays(pairing, loaded, edit warnings)
+  remove_ended_trays(pairing, edit warnings)
 
-  survey = survey_chambers(lab, link, edit warnings)
+  survey = survey_chambers(pairing, edit warnings)
   if survey is some(seen) {
-    assigned = assign_shelves(lab, seen.shelves, seen.held)
-    remove_stray_void_trays(link, assigned, seen.held, edit warnings)
+    assigned = assign_shelves(pairing, seen.shelves, seen.held)
+    remove_stray_void_trays(pairing, assigned, seen.held, edit warnings)
     warn_of_missing_chambers(assigned, seen.shelves, edit warnings)
-    place_waiting_trays(lab, link, assigned, seen.shelves, edit warnings)
+    place_waiting_trays(pairing, assigned, seen.shelves, edit warnings)
   }
 
-  until_done and is_done(load(lab), survey)
+  until_done and is_done(pairing.load_book(), survey)
 }
 
 spec fn was_last_loaded(given: Book) -> Bool {
@@ -107,31 +107,12 @@ spec fn was_last_assigned(given: Book) -> Bool {
   last assign_shelves returned book and identical(given, book)
 }
 
-fn load(lab: Pinned) -> Book {
-  claim before book_file.load { Pinned.check(lab) returned _ }
-  claim if succeeds {
-    after book_file.load returned _ { Pinned.check(lab) returned _ }
-  }
-
-  lab.visit(folder => book_file.load(folder))
-}
-
-fn change(lab: Pinned, apply: readonly fn(edit Book)) -> Book {
-  claim before book_file.change { Pinned.check(lab) returned _ }
-
-  lab.visit(folder => book_file.change(folder, (edit latest) => {
-    // The book is only read once other commands have had their turns, which may take a while.
-    lab.check()
-    apply(edit latest)
-  }))
-}
-
-fn check_temperatures(lab: Pinned, link: Link, book: Book, edit warnings: Warnings) {
-  _ = list_shelves(lab, link, book, edit warnings)
+fn check_temperatures(pairing: Pairing, book: Book, edit warnings: Warnings) {
+  _ = list_shelves(pairing, book, edit warnings)
 }
 
 // Every list is checked for temperatures, whatever it's wanted for.
-fn list_shelves(lab: Pinned, link: Link, book: Book, edit warnings: Warnings) -> List<Shelf>? {
+fn list_shelves(pairing: Pairing, book: Book, edit warnings: Warnings) -> List<Shelf>? {
   claim before Book.record_temperatures(_, given) {
     last chambers.shelves returned list and given == list.shelves
   }
@@ -143,7 +124,7 @@ fn list_shelves(lab: Pinned, link: Link, book: Book, edit warnings: Warnings) ->
     }
   }
 
-  list = chambers.shelves(link) catch Trouble(e) {
+  list = chambers.shelves(pairing) catch Trouble(e) {
     warnings.add("couldn't list the shelves: {e.reason}")
     return none
   }
@@ -152,11 +133,11 @@ fn list_shelves(lab: Pinned, link: Link, book: Book, edit warnings: Warnings) ->
     warnings.add("shelf {name} has no usable temperature, so it counts as unlisted")
   }
 
-  mark_wrong_temperatures(lab, book, list.shelves, edit warnings)
+  mark_wrong_temperatures(pairing, book, list.shelves, edit warnings)
   list.shelves
 }
 
-fn mark_wrong_temperatures(lab: Pinned, book: Book, seen: [Shelf], edit warnings: Warnings) {
+fn mark_wrong_temperatures(pairing: Pairing, book: Book, seen: [Shelf], edit warnings: Warnings) {
   // The marks are saved, unless the book already had them or the run stops.
   claim if succeeds {
     book.has_marks_for(seen) or any book_file.change returned saved { saved.has_marks_for(seen) }
@@ -164,7 +145,7 @@ fn mark_wrong_temperatures(lab: Pinned, book: Book, seen: [Shelf], edit warnings
 
   wrong = book.wrong_temperatures(seen)
   if wrong.any(sighting => book.needs_mark(sighting)) {
-    _ = change(lab, (edit latest) => latest.record_temperatures(seen))
+    _ = pairing.change_book((edit latest) => latest.record_temperatures(seen))
   }
 
   for sighting in wrong {
@@ -174,7 +155,7 @@ fn mark_wrong_temperatures(lab: Pinned, book: Book, seen: [Shelf], edit warnings
   }
 }
 
-fn count_due_trays(lab: Pinned, link: Link, book: Book, edit warnings: Warnings) {
+fn count_due_trays(pairing: Pairing, book: Book, edit warnings: Warnings) {
   claim never uses book_file.load  // So `book` stays the last that was loaded.
 
   // A tray is counted by its own test's method, and that count is recorded for it and no other.
@@ -199,18 +180,18 @@ fn count_due_trays(lab: Pinned, link: Link, book: Book, edit warnings: Warnings)
       and saved.test(tray) == test
   }
 
-  now = chambers.now(link) catch Trouble(e) {
+  now = chambers.now(pairing) catch Trouble(e) {
     return warnings.add("couldn't read the robot's clock: {e.reason}")
   }
 
   for _, tray in book.shelves {
     if not book.is_count_due(tray, now) { continue }
-    count = chambers.count(link, tray, book.method_of(tray)) catch Trouble(e) {
+    count = chambers.count(pairing, tray, book.method_of(tray)) catch Trouble(e) {
       warnings.add("couldn't count {tray.label()}: {e.reason}")
       continue
     }
 
-    saved = change(lab, (edit latest) => {
+    saved = pairing.change_book((edit latest) => {
       if not latest.is_void(tray) { latest.record_count(tray, count) }
     })
 
@@ -226,7 +207,7 @@ fn count_due_trays(lab: Pinned, link: Link, book: Book, edit warnings: Warnings)
   }
 }
 
-fn remove_ended_trays(lab: Pinned, link: Link, edit warnings: Warnings) {
+fn remove_ended_trays(pairing: Pairing, edit warnings: Warnings) {
   // A tray stays in its chamber until its final count or its voiding has been saved.
   claim before chambers.remove(_, tray) {
     last book_file.load returned book
@@ -240,21 +221,21 @@ fn remove_ended_trays(lab: Pinned, link: Link, edit warnings: Warnings) {
       and book.shelves.get(shelf) == tray
   }
 
-  book = load(lab)
+  book = pairing.load_book()
   for shelf, tray in book.shelves {
     if not book.has_ended(tray) { continue }
-    chambers.remove(link, tray) catch Trouble(e) {
+    chambers.remove(pairing, tray) catch Trouble(e) {
       warnings.add("couldn't remove {tray.label()} from {shelf}: {e.reason}")
       continue
     }
 
-    _ = change(lab, (edit latest) => latest.record_removal(shelf))
+    _ = pairing.change_book((edit latest) => latest.record_removal(shelf))
   }
 }
 
-fn survey_chambers(lab: Pinned, link: Link, edit warnings: Warnings) -> Survey? {
-  shelves = try list_shelves(lab, link, load(lab), edit warnings)
-  held = chambers.held_trays(link) catch Trouble(e) {
+fn survey_chambers(pairing: Pairing, edit warnings: Warnings) -> Survey? {
+  shelves = try list_shelves(pairing, pairing.load_book(), edit warnings)
+  held = chambers.held_trays(pairing) catch Trouble(e) {
     warnings.add("couldn't list the trays: {e.reason}")
     return none
   }
@@ -262,7 +243,7 @@ fn survey_chambers(lab: Pinned, link: Link, edit warnings: Warnings) -> Survey? 
   Survey { shelves, held }
 }
 
-fn assign_shelves(lab: Pinned, seen: [Shelf], held: [Text]) -> Book {
+fn assign_shelves(pairing: Pairing, seen: [Shelf], held: [Text]) -> Book {
   // The shelves that it returns are the ones on the disk.
   claim if succeeds {
     last book_file.change returned saved and identical(saved, result)
@@ -270,17 +251,17 @@ fn assign_shelves(lab: Pinned, seen: [Shelf], held: [Text]) -> Book {
 
   claim if succeeds { result.has_room_for_waiting_trays(seen, held) }
 
-  change(lab, (edit book) => book.update_shelves(seen, held))
+  pairing.change_book((edit book) => book.update_shelves(seen, held))
 }
 
 // A tray that's moved by hand before its placing is recorded can lose its shelf, and stay in a
 // chamber.
-fn remove_stray_void_trays(link: Link, book: Book, held: [Text], edit warnings: Warnings) {
+fn remove_stray_void_trays(pairing: Pairing, book: Book, held: [Text], edit warnings: Warnings) {
   claim before chambers.remove(_, tray) { book.is_void(tray) }
 
   for tray in book.void_trays(held) {
     if book.shelf_of(tray) is not none { continue }
-    chambers.remove(link, tray) catch Trouble(e) {
+    chambers.remove(pairing, tray) catch Trouble(e) {
       warnings.add("couldn't remove {tray.label()}: {e.reason}")
     }
   }
@@ -296,13 +277,7 @@ fn warn_of_missing_chambers(book: Book, seen: [Shelf], edit warnings: Warnings) 
   }
 }
 
-fn place_waiting_trays(
-  lab: Pinned,
-  link: Link,
-  book: Book,
-  seen: [Shelf],
-  edit warnings: Warnings,
-) {
+fn place_waiting_trays(pairing: Pairing, book: Book, seen: [Shelf], edit warnings: Warnings) {
   claim never uses assign_shelves  // So `book` stays the one in which shelves were last given out.
 
   // A tray only goes to the shelf that's been saved for it.
@@ -335,28 +310,28 @@ fn place_waiting_trays(
   var voided = List<Tray>()  // Placings are slow, so a test may be voided before its turn comes.
   for shelf, tray in book.shelves {
     if not book.is_waiting(tray) or voided.has(tray) { continue }
-    placed_at = chambers.place(link, tray, shelf, book.method_of(tray)) catch Trouble(e) {
+    placed_at = chambers.place(pairing, tray, shelf, book.method_of(tray)) catch Trouble(e) {
       warnings.add("couldn't place {tray.label()} on {shelf}: {e.reason}")
       continue
     }
 
-    saved = record_placing(lab, tray, placed_at)
+    saved = record_placing(pairing, tray, placed_at)
     voided = saved.shelves.values().filter(kept_for => saved.is_void(kept_for))
     if saved.is_void(tray) { continue }
     announce(placed_at, "placed {tray.label()} on {shelf}")
 
     // If an earlier placing gave no answer, the tray was already growing when its shelf was listed.
-    mark_wrong_temperatures(lab, saved, seen, edit warnings)
+    mark_wrong_temperatures(pairing, saved, seen, edit warnings)
   }
 }
 
 // A tray that was voided meanwhile still has its shelf, so the next round removes it.
-fn record_placing(lab: Pinned, tray: Tray, placed_at: Moment) -> Book {
+fn record_placing(pairing: Pairing, tray: Tray, placed_at: Moment) -> Book {
   claim if succeeds {
     any book_file.change returned saved { saved.was_placed(tray) or saved.is_void(tray) }
   }
 
-  change(lab, (edit latest) => {
+  pairing.change_book((edit latest) => {
     // allow(slow-guard): looking for the tray's shelf costs far less than saving the book
     if not latest.is_void(tray) { latest.record_placing(tray, placed_at) }
   })
