@@ -10,27 +10,28 @@ pub fn of(book: Book) -> Text {
   var rows: List<List<Text>> = [["LOT", "TEST", "SHELF", "SEEDLINGS", "VIABILITY", "STATUS"]]
   for name, lot in book.lots {
     for index, test in lot.earlier {
-      rows.push(tray_cells(book, Tray { lot: name, test_number: index + 1 }) + test_cells(test))
+      rows.push(row(book, Tray { lot: name, test_number: index + 1 }, test))
     }
 
-    latest = Tray { lot: name, test_number: lot.latest_number() }
-    rows.push(tray_cells(book, latest) + test_cells(lot.latest))
+    rows.push(row(book, Tray { lot: name, test_number: lot.latest_number() }, lot.latest))
   }
 
   unicode.format_table(rows, [])
 }
 
-fn tray_cells(book: Book, tray: Tray) -> List<Text> {
-  [tray.lot, "{tray.test_number}", book.shelf_of(tray) else ""]
+fn row(book: Book, tray: Tray, test: Test) -> List<Text> {
+  TestCells { seedlings, viability, status } = test_cells(test)
+  [tray.lot, "{tray.test_number}", book.shelf_of(tray) else "", seedlings, viability, status]
 }
 
-// Returns a test's seedlings, its viability and its status.
-fn test_cells(test: Test) -> List<Text> {
-  claim if test.is_void() { result[1] == "" }
+data TestCells { seedlings: Text = "", viability: Text = "", status: Text }
+
+fn test_cells(test: Test) -> TestCells {
+  claim if test.is_void() { result.viability == "" }
 
   // A void test's status has only its reason and its marks, so no verdict on sale.
   claim if test.void_reason is some(reason) {
-    result[2] == match test.stage {
+    result.status == match test.stage {
       :waiting => "void: {reason}"
       :growing(growing) => "void: {reason}{chamber_mark(growing.wrong_temperature)}"
       :finished(done) => "void: {reason}{final_marks(done, test.method)}"
@@ -38,34 +39,35 @@ fn test_cells(test: Test) -> List<Text> {
   }
 
   // A verdict on sale comes before the marks, and beside the viability that was judged.
-  claim if test.viability() is some(percent) { result[1] == "{percent}%" }
+  claim if test.viability() is some(percent) { result.viability == "{percent}%" }
   claim if not test.is_void() and test.stage is :finished(done) {
-    result[2]
-      == "{verdict(done.final_count.seedlings)}{sale_verdict(test)}{final_marks(done, test.method)}"
+    result.status
+      == tolerance_verdict(done.final_count.seedlings)
+        + sale_verdict(test)
+        + final_marks(done, test.method)
   }
 
-  (seedlings, marks): (Text, Text) = match test.stage {
-    :waiting => ("", "")
-    :growing(growing) => (
-      growing.counts.last().map(count => list_counts(count.seedlings)) else "",
-      chamber_mark(growing.wrong_temperature),
-    )
-    :finished(done) => (list_counts(done.final_count.seedlings), final_marks(done, test.method))
-  }
-
-  if test.void_reason is some(reason) { return [seedlings, "", "void: {reason}{marks}"] }
+  // A void test keeps its count and its marks, and this takes the place of the rest of its status.
+  voided: Text? = test.void_reason.map(reason => "void: {reason}")
   match test.stage {
-    :waiting => [seedlings, "", "waiting to be placed at {test.method.temperature} °C"]
-    :growing(growing) => [
-      seedlings,
-      "",
-      "growing, next count at {minute(growing.next_count_at(test.method))}{marks}",
-    ]
+    :waiting => TestCells {
+      status: voided else "waiting to be placed at {test.method.temperature} °C",
+    }
+    :growing(growing) => {
+      state = voided else "growing, next count at {minute(growing.next_count_at(test.method))}"
+      TestCells {
+        seedlings: growing.counts.last().map(count => list_counts(count.seedlings)) else "",
+        status: "{state}{chamber_mark(growing.wrong_temperature)}",
+      }
+    }
     :finished(done) => {
-      // The mean of a rejected test is no result, so it's kept out of that column.
       counts = done.final_count.seedlings
-      viability = if needs_retest(counts) { "" } else { "{mean(counts)}%" }
-      [seedlings, viability, "{verdict(counts)}{sale_verdict(test)}{marks}"]
+      TestCells {
+        seedlings: list_counts(counts),
+        // The mean of a void or rejected test is no result, so it's kept out of that column.
+        viability: if test.is_void() or needs_retest(counts) { "" } else { "{mean(counts)}%" },
+        status: (voided else verdicts(test, counts)) + final_marks(done, test.method),
+      }
     }
   }
 }
@@ -80,7 +82,12 @@ fn chamber_mark(wrong_temperature: Int?) -> Text {
   if wrong_temperature is some(degrees) { " (chamber was at {degrees} °C)" } else { "" }
 }
 
-pub fn verdict(seedlings: Seedlings) -> Text {
+// What a test's final count has decided, in the words of both the report and `run`.
+pub fn verdicts(test: Test, final_count: Seedlings) -> Text {
+  tolerance_verdict(final_count) + sale_verdict(test)
+}
+
+fn tolerance_verdict(seedlings: Seedlings) -> Text {
   allowed = "{tolerance(seedlings.size, mean(seedlings))} for a mean of {mean(seedlings)}%"
   if needs_retest(seedlings) {
     "retest booked: spread {spread(seedlings)} exceeds {allowed}"
@@ -89,7 +96,7 @@ pub fn verdict(seedlings: Seedlings) -> Text {
   }
 }
 
-pub fn sale_verdict(test: Test) -> Text {
+fn sale_verdict(test: Test) -> Text {
   claim (result == "") == (test.method.minimum is none or test.viability() is none)
   claim if test.method.minimum is some(minimum) and test.viability() is some(percent) {
     result.starts_with(", fit for sale") == (percent >= minimum)

@@ -197,13 +197,13 @@ fn count_due_trays(pairing: Pairing, book: Book, edit warnings: Warnings) {
 
     if saved.is_void(tray) { continue }
     test = saved.test(tray) else panic("a tray's test is in the book")
-    verdict = if saved.has_final_count(tray) {
-      ", {report.verdict(count.seedlings)}{report.sale_verdict(test)}"
+    verdicts = if saved.has_final_count(tray) {
+      ", {report.verdicts(test, count.seedlings)}"
     } else {
       ""
     }
 
-    announce(count.at, "counted {tray.label()}: {report.list_counts(count.seedlings)}{verdict}")
+    announce(count.at, "counted {tray.label()}: {report.list_counts(count.seedlings)}{verdicts}")
   }
 }
 
