@@ -139,7 +139,8 @@ type Step =
   | void(Slot)  // The test at that place in the list, even if it has no shelf.
   | rebook(Slot, is_warm: Bool)
 
-// The model follows NOTES.md, and has a plain list of every test in the order of the lots.
+// The model follows the rules for shelves in README.md and NOTES.md, and has a plain list of every
+// test in the order of the lots.
 type Stage = waiting | growing | counted | void
 data ModelTest { tray: Tray, temperature: Int, stage: Stage = :waiting, slot: Slot? = none }
 

@@ -11,8 +11,8 @@ import ./pairing { Pairing }
 import ./robot { Robot }
 import ./rounds
 
-// The claims in src/rounds.stet and src/book_file.stet hold for the whole program, since there's no
-// other way to move a tray, to record a step or to write a file.
+// The claims in rounds.stet, pairing.stet and book_file.stet hold for the whole program, since
+// there's no other way to move a tray, to record a step or to write a file.
 claim never uses Robot.place except [chambers.place]
 claim never uses Robot.remove except [chambers.remove]
 claim never uses chambers.place except [rounds.place_waiting_trays]

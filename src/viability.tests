@@ -38,7 +38,7 @@ test "every row follows Miles's formula" {
   }
 }
 
-// The formula has no answer for 0%, and gives 2, 2 and 3 for 1% and 100%. NOTES.md asks about this.
+// The formula has no answer for 0%, and gives 2, 2 and 3 for 1% and 100%. README.md warns of this.
 test "the means 0, 1 and 100 share the last row" {
   viability = each(0, 1, 100)
   expect [tolerance(2, viability), tolerance(3, viability), tolerance(4, viability)] == [4, 4, 5]

@@ -13,7 +13,7 @@ prints() {
   diff /dev/null err
 }
 
-# Expects the exit code in $1, a message that matches $2 and no output, from the command in the rest.
+# Expects the command after $2 to exit with $1, with no output and a message that matches $2.
 is_refused() {
   expected_code=$1 pattern=$2
   shift 2

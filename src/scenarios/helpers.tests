@@ -46,7 +46,7 @@ pub fn booked_trays() -> List<Tray> {
   main_host().run_function(() => book_file.load("lab")).shelves.values()
 }
 
-// Every lot in these tests has its final count on day 7.
+// This is only for lots that have their final count on day 7.
 pub fn check_retests_follow_final_counts() {
   expect before Robot.place(_, tray, _, _, _) {
     (lot, number) = tray.cut('/')
@@ -78,6 +78,7 @@ pub fn test_some_lots() {
   _ = run_command("add pea -t 20 -d 1")
 }
 
+// Characters to try in a lot's name or a reason.
 pub table Glyph  | text: Str  | is_space: Bool = false | is_control: Bool = false {
   letter         | "a"
   accented       | "é"
